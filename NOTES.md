@@ -1,0 +1,14 @@
+# Notes
+
+## Open questions about the spec
+- **Who is told to roll back?** The spec says the packs that already applied their levels. A pack that missed its deadline may have applied them too, and one that only prepared them has to let them go. So every pack in the batch is told.
+- **What is a pack that missed its prepare deadline, but then confirmed the rollback?** It has answered, and shows the old levels, so it's reported as rolled back. The report also names it as having missed the deadline.
+- **What if a pack misses the commit?** The others already show the new levels, so the batch stays committed, and that pack is uncertain.
+- **What are the "old" levels of a pack that was uncertain in an earlier batch?** Its own idea of them may be wrong. So they're the levels of the last committed batch, which the library keeps and sends with the rollback.
+
+## What must always hold
+1. When a batch ends, no pack that confirmed an outcome shows new levels while another shows old ones.
+2. A batch is committed only if every pack in it acknowledged its prepare message in time. Otherwise it's aborted, and every pack is told to restore its old levels.
+3. A pack is reported as committed or rolled back only if it said so. One that never answered is uncertain.
+4. Batch numbers only increase, and a reply that carries another batch's number changes nothing.
+5. Every level that's sent is between 0 and 255, and is one that the console asked for.
