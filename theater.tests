@@ -1,0 +1,118 @@
+// Fake packs on a fake network, for the other tests.
+
+import sim
+import tasks
+import ./link { BatchNumber, Link, Message, Reply, Step }
+import ./look { Level, PackId }
+
+pub data Pack {
+  levels: List<Level>,
+  // An eager pack shows new levels as soon as it has prepared them.
+  is_eager: Bool = false,
+  // How long a message takes to reach it, and how long its reply takes to come back.
+  latency: Duration = 1ms,
+  // Messages with these steps never reach it.
+  deaf_to: List<Step> = [],
+  // It obeys, but its replies never arrive.
+  is_mute: Bool = false,
+  // The newest batch that it has heard of, and the step that it has reached there.
+  batch: BatchNumber = 0,
+  step: Step = :prepare,
+}
+
+// Returns false for a message that has been overtaken, which a pack has to ignore.
+fn Pack.obey(edit self, message: Message) -> Bool {
+  if message.batch < @batch { return false }
+  if message.batch == @batch and message.step is :prepare and @step is not :prepare { return false }
+
+  (@batch, @step) = (message.batch, message.step)
+  if @is_eager or message.step is not :prepare { @levels = message.levels }
+  true
+}
+
+type Packet = to_pack(Message) | to_console(Reply)
+type InFlight { arrives: MonotonicTime, packet: Packet }
+
+pub type FakeTheater {
+  packs: Map<PackId, Pack> = Map(),
+  in_flight: List<InFlight> = [],
+  inbox: Deque<Reply> = Deque(),
+}
+
+pub fn FakeTheater.new() -> FakeTheater { FakeTheater {} }
+
+pub shared port Theater = FakeTheater { install, pack, post, inject, deliver, next_reply }
+
+fn FakeTheater.install(edit self, id: PackId, pack: Pack) { @packs[id] = pack }
+
+fn FakeTheater.pack(self, id: PackId) -> Pack { @packs.get(id) else panic("no such pack") }
+
+fn FakeTheater.post(edit self, message: Message) {
+  pack = @pack(message.pack)
+  if not pack.deaf_to.has(message.step) { @launch(:to_pack(message), pack.latency) }
+}
+
+// Has a reply arrive that no pack has just sent.
+fn FakeTheater.inject(edit self, reply: Reply, delay: Duration) {
+  @launch(:to_console(reply), delay)
+}
+
+fn FakeTheater.launch(edit self, packet: Packet, latency: Duration) {
+  @in_flight.push(InFlight { arrives: Clock.monotonic() + latency, packet })
+}
+
+// Delivers one packet that's due, or returns false if there's none.
+fn FakeTheater.deliver(edit self) -> Bool {
+  now = Clock.monotonic()
+  at = @in_flight.find_where(each => each.arrives <= now) else return false
+  match @in_flight.remove(at).packet {
+    :to_console(reply) => @inbox.push_back(reply)
+    :to_pack(message) => {
+      edit pack = @packs.get(message.pack) else panic("no such pack")
+      if pack.obey(message) and not pack.is_mute {
+        reply = Reply { pack: message.pack, batch: message.batch, step: message.step }
+        latency = pack.latency
+        @launch(:to_console(reply), latency)
+      }
+    }
+  }
+
+  true
+}
+
+fn FakeTheater.next_reply(edit self) -> Reply? { @inbox.pop_front() }
+
+// Lets a millisecond pass, or returns false if the wait was interrupted.
+fn tick() -> Bool {
+  if tasks.sleep(1ms) is not :woke { return false }
+  while Theater.deliver() {}
+  true
+}
+
+// Lets the network run while the console isn't listening.
+pub fn idle_for(time: Duration) {
+  tasks.limit_waits(time, () => {
+    while tick() {}
+  })
+}
+
+pub data FakeLink {}
+
+pub FakeLink is Link {
+  fn send(self, message: Message) { Theater.post(message) }
+
+  fn receive(self, _known_packs: [PackId], _newest_batch: BatchNumber) -> Link.receive {
+    loop {
+      if Theater.next_reply() is some(reply) { return :ok(reply) }
+      if not tick() { return :canceled }
+    }
+  }
+}
+
+// Runs `work` with no delays but the packs' own, and returns its result and how long it took.
+pub fn timed<T: Owned, E>(work: fn() -> T fails E) -> (T, Duration) fails E {
+  sim.set_max_delay(0ms)
+  start = Clock.monotonic()
+  outcome = work()
+  (outcome, Clock.monotonic() - start)
+}
