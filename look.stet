@@ -15,13 +15,17 @@ pub type Look = Map<PackId, List<Level>>
 pub type Cue = Map<PackId, Map<Channel, Level>>
 
 // Why a cue was refused. Nothing was sent, and nothing has changed.
-pub type Refusal = unknown_pack(PackId) | unknown_channel(pack: PackId, channel: Channel)
+pub type Refusal =
+  | unknown_pack(PackId)
+  | unknown_channel(pack: PackId, channel: Channel)
+  | out_of_batch_numbers
 
 Refusal is Shown {
   fn text(self) -> Text {
     match self {
       :unknown_pack(pack) => "the rig has no pack {pack}"
       :unknown_channel(pack, channel) => "pack {pack} has no channel {channel}"
+      :out_of_batch_numbers => "the highest batch number has been used"
     }
   }
 }

@@ -1,0 +1,108 @@
+import tasks
+import ./batch { Outcome }
+import ./link { Link, Reply, Step }
+import ./look { Level, PackId }
+import ./theater { FakeLink, FakeTheater, Pack, Theater, idle_for, timed }
+
+with Theater = FakeTheater(), Link = FakeLink {}
+
+const timing = Timing { prepare: 50ms, confirm: 100ms, resend: 20ms }
+const dark = Pack { levels: [0, 0] }
+const eager = Pack { ..dark, is_eager: true }
+
+// Pack 1 is eager, pack 2 waits for the commit, and pack 3 is the one that's given.
+fn rig_with(third: Pack, last_batch: BatchNumber = 0) -> Rig {
+  packs: Map<PackId, Pack> = Map.of_pairs([(1, eager), (2, dark), (3, third)])
+  for id, pack in packs { Theater.install(id, pack) }
+  Rig(Map.of_pairs(packs.map((id, pack) => (id, pack.levels))), last_batch, timing)
+}
+
+fn set_all(channel: look.Channel, level: Level) -> Cue {
+  Map.of([PackId(1), 2, 3], pack => (pack, Map.of_pairs([(channel, level)])))
+}
+
+fn on_stage() -> List<List<Level>> { [PackId(1), 2, 3].map(pack => Theater.pack(pack).levels) }
+
+test "a batch that every pack prepares is committed" {
+  var rig = rig_with(dark)
+  (report, time) = timed(() => rig.run(set_all(1, 255)))
+  expect report.batch == 1 and report.decision == :committed and time == 4ms
+  expect report.outcomes.values() == [:committed, :committed, :committed]
+  expect on_stage() == [[0, 255], [0, 255], [0, 255]] and rig.look().values() == on_stage()
+}
+
+test "a silent pack aborts the batch and is uncertain, and the eager pack is restored" {
+  var rig = rig_with(each(Pack { ..eager, is_mute: true }, Pack { ..dark, deaf_to: Step.all }))
+  (report, time) = timed(() => rig.run(set_all(1, 255)))
+  expect report.decision == :aborted(Set.of([3])) and time == 150ms
+  expect report.outcomes.values() == [:rolled_back, :rolled_back, :uncertain]
+  expect on_stage() == [[0, 0], [0, 0], [0, 0]] and rig.look().values() == on_stage()
+}
+
+test "a slow pack aborts the batch, and can still confirm the rollback" {
+  var rig = rig_with(Pack { ..eager, latency: 30ms })
+  report = rig.run(set_all(1, 255))
+  expect report.decision == :aborted(Set.of([3]))
+  expect report.outcomes.values() == [:rolled_back, :rolled_back, :rolled_back]
+  expect on_stage() == [[0, 0], [0, 0], [0, 0]]
+}
+
+test "a pack that misses the commit is uncertain, and the others keep the new levels" {
+  var rig = rig_with(Pack { ..dark, deaf_to: [:commit] })
+  report = rig.run(set_all(1, 255))
+  expect report.decision == :committed
+  expect report.outcomes.values() == [:committed, :committed, :uncertain]
+  expect on_stage() == [[0, 255], [0, 255], [0, 0]]
+}
+
+test "a pack that missed a commit rolls back to the same look as the others" {
+  var rig = rig_with(Pack { ..dark, deaf_to: [:commit] })
+  _ = rig.run(set_all(0, 100))
+  Theater.install(3, Pack { ..Theater.pack(3), deaf_to: [:prepare] })
+  expect rig.run(set_all(1, 255)).outcomes.values() == [:rolled_back, :rolled_back, :rolled_back]
+  expect on_stage() == [[100, 0], [100, 0], [100, 0]]
+}
+
+test "naming a pack that missed a rollback brings it back in line" {
+  var rig = rig_with(Pack { ..eager, is_mute: true, deaf_to: [:roll_back] })
+  _ = rig.run(set_all(0, 100))
+  expect on_stage() == [[0, 0], [0, 0], [100, 0]]
+
+  Theater.install(3, Pack { ..Theater.pack(3), is_mute: false })
+  expect rig.run(Map.of_pairs([(3, Map())])).outcomes == Map.of_pairs([(3, :committed)])
+  expect on_stage() == [[0, 0], [0, 0], [0, 0]]
+}
+
+test "answers to an earlier batch don't speak for a pack that has gone silent" {
+  var rig = rig_with(Pack { ..dark, deaf_to: Step.all }, last_batch: 4)
+  Theater.inject(Reply { pack: 3, batch: 4, step: :prepare }, 10ms)
+  Theater.inject(Reply { pack: 3, batch: 4, step: :roll_back }, 80ms)
+  report = rig.run(set_all(0, 9))
+  expect report.decision == :aborted(Set.of([3])) and report.outcomes.get(3) == Outcome.uncertain
+}
+
+test "aborted and empty batches use up a number, and a refused cue doesn't" {
+  var rig = rig_with(Pack { ..dark, is_mute: true }, last_batch: 41)
+  expect rig.run(set_all(2, 9)) fails :unknown_channel(1, 2)
+  expect rig.run(Map()) == Report { batch: 42, decision: :committed, outcomes: Map() }
+  expect Link.send never called
+  expect rig.run(set_all(0, 9)).batch == 43
+  expect rig.run(set_all(0, 9)).batch == 44 and rig.last_batch() == 44
+}
+
+test "batch numbers run out rather than wrap" {
+  var rig = rig_with(dark, last_batch: u64.max_value() - 1)
+  expect rig.run(set_all(0, 9)).batch == u64.max_value()
+  expect rig.run(set_all(0, 8)) fails :out_of_batch_numbers
+  expect "{Refusal.out_of_batch_numbers}" == "the highest batch number has been used"
+}
+
+test "a cancel before the decision still sends the rollback, and after it the commit stands" {
+  (cancel_after, level) = each((10ms, Level(0)), (30ms, Level(9)))
+  var rig = rig_with(Pack { ..eager, latency: 10ms })
+  (report, time) = timed(() => tasks.limit_waits(cancel_after, () => rig.run(set_all(0, 9))))
+  expect time == cancel_after and report.outcomes.get(3) == Outcome.uncertain
+
+  idle_for(50ms)
+  expect on_stage() == [[level, 0], [level, 0], [level, 0]] and rig.look().values() == on_stage()
+}
