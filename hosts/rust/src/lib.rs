@@ -1,0 +1,5 @@
+//! A small console that reaches its packs over UDP, and simulated packs for it to talk to.
+
+pub mod link;
+pub mod pack;
+pub mod wire;

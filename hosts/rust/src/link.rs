@@ -1,0 +1,60 @@
+//! The library's `Link`, over UDP. With an async runtime, `receive` would just await the socket.
+
+use crate::wire;
+use std::collections::{BTreeMap, VecDeque};
+use std::future::poll_fn;
+use std::io;
+use std::net::{SocketAddr, UdpSocket};
+use std::sync::{Arc, Mutex};
+use std::task::{Poll, Waker};
+use stet_dimmer::{stet::BoxError, Link, Message, Reply};
+
+#[derive(Default)]
+struct Inbox {
+    replies: VecDeque<Reply>,
+    waker: Option<Waker>,
+}
+
+pub struct UdpLink {
+    socket: UdpSocket,
+    addresses: BTreeMap<u16, SocketAddr>,
+    inbox: Arc<Mutex<Inbox>>,
+}
+
+impl UdpLink {
+    pub fn new(socket: UdpSocket, addresses: BTreeMap<u16, SocketAddr>) -> io::Result<Self> {
+        let inbox = Arc::new(Mutex::new(Inbox::default()));
+        let (owner, shared) = (Arc::downgrade(&inbox), Arc::downgrade(&inbox));
+        let is_wanted = move || owner.strong_count() > 0;
+        wire::listen(&socket, is_wanted, move |_, bytes, _| {
+            let (Some(reply), Some(inbox)) = (wire::decode_reply(bytes), shared.upgrade()) else {
+                return;
+            };
+            let mut inbox = inbox.lock().unwrap();
+            inbox.replies.push_back(reply);
+            if let Some(waker) = inbox.waker.take() {
+                waker.wake();
+            }
+        })?;
+        Ok(Self { socket, addresses, inbox })
+    }
+}
+
+impl Link for UdpLink {
+    fn send(&self, message: Message) -> Result<(), BoxError> {
+        // A message that can't be sent is a lost one, and the report shows what came of that.
+        if let Some(address) = self.addresses.get(&message.pack) {
+            let _ = self.socket.send_to(&wire::encode_message(&message), address);
+        }
+        Ok(())
+    }
+
+    async fn receive(&self, _known_packs: Vec<u16>, _newest_batch: u64) -> Result<Reply, BoxError> {
+        poll_fn(|context| {
+            let mut inbox = self.inbox.lock().unwrap();
+            inbox.waker = Some(context.waker().clone());
+            inbox.replies.pop_front().map_or(Poll::Pending, |reply| Poll::Ready(Ok(reply)))
+        })
+        .await
+    }
+}

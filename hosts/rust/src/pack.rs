@@ -1,0 +1,66 @@
+//! A simulated dimmer pack on the loopback address. `State::obey` is what a real one has to do.
+
+use crate::wire;
+use std::io;
+use std::net::{SocketAddr, UdpSocket};
+use std::sync::{Arc, Mutex};
+use stet_dimmer::{Message, Step};
+
+#[derive(Default)]
+struct State {
+    levels: Vec<u8>,
+    is_eager: bool,
+    is_mute: bool,
+    /// The newest batch that the pack has heard of, and whether it has been told how that ended.
+    progress: (u64, bool),
+}
+
+impl State {
+    /// Returns false for a message that has been overtaken, which gets no reply.
+    fn obey(&mut self, message: &Message) -> bool {
+        let is_final = message.step != Step::Prepare;
+        if (message.batch, is_final) < self.progress {
+            return false;
+        }
+        self.progress = (message.batch, is_final);
+        if is_final || self.is_eager {
+            self.levels.clone_from(&message.levels);
+        }
+        true
+    }
+}
+
+pub struct Pack {
+    pub address: SocketAddr,
+    state: Arc<Mutex<State>>,
+}
+
+impl Pack {
+    /// An eager pack shows new levels as soon as it has prepared them.
+    pub fn start(levels: Vec<u8>, is_eager: bool) -> io::Result<Self> {
+        let socket = UdpSocket::bind("127.0.0.1:0")?;
+        let state = Arc::new(Mutex::new(State { levels, is_eager, ..State::default() }));
+        let (owner, shared) = (Arc::downgrade(&state), Arc::downgrade(&state));
+        let is_wanted = move || owner.strong_count() > 0;
+        wire::listen(&socket, is_wanted, move |socket, bytes, console| {
+            let (Some(message), Some(state)) = (wire::decode_message(bytes), shared.upgrade())
+            else {
+                return;
+            };
+            let mut state = state.lock().unwrap();
+            if state.obey(&message) && !state.is_mute {
+                let _ = socket.send_to(&wire::encode_reply(wire::reply_to(&message)), console);
+            }
+        })?;
+        Ok(Self { address: socket.local_addr()?, state })
+    }
+
+    pub fn levels(&self) -> Vec<u8> {
+        self.state.lock().unwrap().levels.clone()
+    }
+
+    /// A mute pack still obeys, but never replies.
+    pub fn set_mute(&self, is_mute: bool) {
+        self.state.lock().unwrap().is_mute = is_mute;
+    }
+}
