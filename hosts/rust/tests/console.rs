@@ -1,0 +1,152 @@
+//! What only shows across the boundary with Rust, in real time and on real sockets.
+
+use console::{link::UdpLink, pack::Pack, wire};
+use std::collections::{BTreeMap, BTreeSet};
+use std::future::{poll_fn, Future};
+use std::net::{SocketAddr, UdpSocket};
+use std::pin::pin;
+use std::task::Poll;
+use std::time::{Duration, Instant};
+use stet_dimmer::stet::{self, block_on, BoxError, Micros};
+use stet_dimmer::{Decision, Link, Message, Outcome, Refusal, Reply, Rig, Step, Timing};
+
+/// Long enough that a healthy pack is never late, even on a busy machine.
+const TIMING: Timing = Timing {
+    prepare: Micros::from_secs(2),
+    confirm: Micros::from_secs(2),
+    resend: Micros::from_millis(50),
+};
+const CHANNELS: u16 = 512;
+const LAST_BATCH: u64 = 6;
+
+struct Theater {
+    packs: BTreeMap<u16, Pack>,
+    console: SocketAddr,
+    link: UdpLink,
+}
+
+/// Starts some dark packs, of which the even ones are eager.
+fn start(count: u16) -> (Theater, Rig) {
+    let packs: BTreeMap<_, _> =
+        (0..count).map(|id| (id, Pack::start(all_at(0), id % 2 == 0).unwrap())).collect();
+    let look = packs.keys().map(|&id| (id, all_at(0))).collect();
+    let addresses = packs.iter().map(|(&id, pack)| (id, pack.address)).collect();
+    let socket = UdpSocket::bind("127.0.0.1:0").unwrap();
+    let console = socket.local_addr().unwrap();
+    let link = UdpLink::new(socket, addresses).unwrap();
+    (Theater { packs, console, link }, Rig::new(&look, LAST_BATCH, &TIMING).unwrap())
+}
+
+fn all_at(level: u8) -> Vec<u8> {
+    vec![level; CHANNELS.into()]
+}
+
+impl Theater {
+    fn cue(&self, level: u8) -> BTreeMap<u16, BTreeMap<u16, u8>> {
+        let settings: BTreeMap<_, _> = (0..CHANNELS).map(|channel| (channel, level)).collect();
+        self.packs.keys().map(|&id| (id, settings.clone())).collect()
+    }
+
+    fn wait_for_level(&self, pack: u16, level: u8) {
+        let start = Instant::now();
+        while self.packs[&pack].levels() != all_at(level) {
+            assert!(start.elapsed() < Duration::from_secs(10), "pack {pack} isn't at {level}");
+            std::thread::sleep(Duration::from_millis(1));
+        }
+    }
+}
+
+#[test]
+fn eight_dozen_full_packs_follow_every_cue() {
+    let (theater, mut rig) = start(96);
+    for level in [255, 0, 1, 128] {
+        let report = block_on(rig.run(&theater.cue(level), &theater.link)).unwrap();
+        assert_eq!(report.outcomes, (0..96).map(|id| (id, Outcome::Committed)).collect());
+        assert!(theater.packs.values().all(|pack| pack.levels() == all_at(level)));
+    }
+}
+
+#[test]
+fn stray_datagrams_neither_end_the_call_nor_speak_for_a_mute_pack() {
+    let (theater, mut rig) = start(3);
+    theater.packs[&2].set_mute(true);
+    let stranger = UdpSocket::bind("127.0.0.1:0").unwrap();
+    stranger.send_to(b"noise", theater.console).unwrap();
+    for (pack, batch) in [(2, 0), (2, 6), (2, 8), (2, u64::MAX), (3, 7), (u16::MAX, 7)] {
+        let reply = Reply { pack, batch, step: Step::Prepare };
+        stranger.send_to(&wire::encode_reply(reply), theater.console).unwrap();
+    }
+
+    let report = block_on(rig.run(&theater.cue(9), &theater.link)).unwrap();
+    assert_eq!(report.batch, 7);
+    assert_eq!(report.decision, Decision::Aborted { missed: BTreeSet::from([2]) });
+    let outcomes: Vec<_> = report.outcomes.into_values().collect();
+    assert_eq!(outcomes, [Outcome::RolledBack, Outcome::RolledBack, Outcome::Uncertain]);
+    assert!(theater.packs.values().all(|pack| pack.levels() == all_at(0)));
+}
+
+/// Always has this reply ready, so the library never gets to wait.
+struct Flood(Reply);
+
+impl Link for Flood {
+    fn send(&self, _: Message) -> Result<(), BoxError> {
+        Ok(())
+    }
+
+    async fn receive(&self, _: Vec<u16>, _: u64) -> Result<Reply, BoxError> {
+        Ok(self.0)
+    }
+}
+
+#[test]
+fn an_endless_flood_of_stray_replies_still_meets_the_deadlines() {
+    let wait = Micros::from_millis(100);
+    let timing = Timing { prepare: wait, confirm: wait, ..TIMING };
+    let mut rig = Rig::new(&BTreeMap::from([(1, vec![0])]), LAST_BATCH, &timing).unwrap();
+    for (pack, batch) in [(1, LAST_BATCH), (2, LAST_BATCH)] {
+        let flood = Flood(Reply { pack, batch, step: Step::RollBack });
+        let start = Instant::now();
+        let report = block_on(rig.run(&BTreeMap::from([(1, BTreeMap::new())]), &flood)).unwrap();
+        assert_eq!(report.outcomes[&1], Outcome::Uncertain);
+        assert!(start.elapsed() < Duration::from_secs(5));
+    }
+}
+
+#[test]
+fn dropping_the_call_rolls_back_and_leaves_the_rig_usable() {
+    let (theater, mut rig) = start(2);
+    theater.packs[&1].set_mute(true);
+    let cue = theater.cue(9);
+    {
+        let mut call = pin!(rig.run(&cue, &theater.link));
+        assert!(block_on(poll_fn(|context| Poll::Ready(call.as_mut().poll(context)))).is_pending());
+        theater.wait_for_level(0, 9);
+    }
+    theater.wait_for_level(0, 0);
+
+    theater.packs[&1].set_mute(false);
+    let report = block_on(rig.run(&cue, &theater.link)).unwrap();
+    assert_eq!((report.batch, report.decision), (8, Decision::Committed));
+}
+
+#[test]
+fn a_bad_cue_or_timing_is_refused() {
+    let (theater, mut rig) = start(1);
+    let cue = BTreeMap::from([(0, BTreeMap::from([(CHANNELS, 1)]))]);
+    let refusal = Refusal::UnknownChannel { pack: 0, channel: CHANNELS };
+    let result = block_on(rig.run(&cue, &theater.link));
+    assert!(matches!(result, Err(stet::Error::Failed(why)) if why == refusal));
+    for resend in [-1, 0, (1 << 60) + 1, i64::MAX].map(Micros) {
+        assert!(Rig::new(&BTreeMap::new(), 0, &Timing { resend, ..TIMING }).is_err());
+    }
+}
+
+#[test]
+fn the_longest_timing_is_as_good_as_forever() {
+    let (theater, rig) = start(2);
+    let forever = Micros(1 << 60);
+    let timing = Timing { prepare: forever, confirm: forever, resend: forever };
+    let mut rig = Rig::new(&rig.look().unwrap(), 0, &timing).unwrap();
+    let report = block_on(rig.run(&theater.cue(9), &theater.link)).unwrap();
+    assert_eq!(report.decision, Decision::Committed);
+}
