@@ -37,11 +37,12 @@ pub type FakeTheater {
   packs: Map<PackId, Pack> = Map(),
   in_flight: List<InFlight> = [],
   inbox: Deque<Reply> = Deque(),
+  is_rough: Bool = false,
 }
 
 pub fn FakeTheater.new() -> FakeTheater { FakeTheater {} }
 
-pub shared port Theater = FakeTheater { install, pack, post, inject, deliver, next_reply }
+pub shared port Theater = FakeTheater { install, pack, roughen, post, inject, deliver, next_reply }
 
 fn FakeTheater.install(edit self, id: PackId, pack: Pack) { @packs[id] = pack }
 
@@ -57,8 +58,22 @@ fn FakeTheater.inject(edit self, reply: Reply, delay: Duration) {
   @launch(:to_console(reply), delay)
 }
 
+// From now on, packets are often lost, repeated or held up for longer than a batch takes.
+fn FakeTheater.roughen(edit self) { @is_rough = true }
+
 fn FakeTheater.launch(edit self, packet: Packet, latency: Duration) {
-  @in_flight.push(InFlight { arrives: Clock.monotonic() + latency, packet })
+  if @goes_wrong("lost packet") { return }
+
+  copies = if @goes_wrong("repeated packet") { 2 } else { 1 }
+  for index in 0..copies {
+    is_held = index > 0 or @goes_wrong("held packet")
+    delay = if is_held { 1ms * Sim.below(300) } else { 0ms }
+    @in_flight.push(InFlight { arrives: Clock.monotonic() + latency + delay, packet })
+  }
+}
+
+fn FakeTheater.goes_wrong(self, fault: Str) -> Bool {
+  sim.should_fail(fault) or (@is_rough and Sim.below(4) == 0)
 }
 
 // Delivers one packet that's due, or returns false if there's none.
