@@ -1,7 +1,8 @@
 // One batch, from its prepare round to its report.
 
+import ./last_words { LastWords }
 import ./link { BatchNumber }
-import ./look { Change, Look, PackId }
+import ./look { Change, PackId }
 import ./round { Round, Timing }
 
 // `missed` has the packs that didn't acknowledge their prepare message in time.
@@ -28,7 +29,9 @@ pub fn stage(
   known_packs: [PackId],
   timing: Timing,
 ) -> Staged {
+  last_words = LastWords(Round { batch: number, step: :roll_back, look: change.old_look })
   missed = Round { batch: number, step: :prepare, look: change.new_look }.run(known_packs, timing)
+  last_words.withdraw()
   Staged { number, change, missed }
 }
 
@@ -36,22 +39,32 @@ pub fn Staged.commit(take self, known_packs: [PackId], timing: Timing) -> Report
   proved require @missed.is_empty()
 
   Staged { number, change, .. } = take self
-  silent = Round { batch: number, step: :commit, look: change.new_look }.run(known_packs, timing)
-  outcomes = outcomes_of(change.new_look, silent, :committed)
+  ending = Round { batch: number, step: :commit, look: change.new_look }
+  outcomes = finish(ending, :committed, known_packs, timing)
   Report { batch: number, decision: :committed, outcomes }
 }
 
 // Every pack is told, since one that didn't answer may still have applied its levels.
 pub fn Staged.abort(take self, known_packs: [PackId], timing: Timing) -> Report {
   Staged { number, change, missed } = take self
-  silent = Round { batch: number, step: :roll_back, look: change.old_look }.run(known_packs, timing)
-  outcomes = outcomes_of(change.old_look, silent, :rolled_back)
+  ending = Round { batch: number, step: :roll_back, look: change.old_look }
+  outcomes = finish(ending, :rolled_back, known_packs, timing)
   Report { batch: number, decision: :aborted(missed), outcomes }
 }
 
-fn outcomes_of(look: Look, silent: Set<PackId>, confirmed: Outcome) -> Map<PackId, Outcome> {
+// Runs a batch's last round. A pack that answers it has the outcome `confirmed`.
+fn finish(
+  ending: Round,
+  confirmed: Outcome,
+  known_packs: [PackId],
+  timing: Timing,
+) -> Map<PackId, Outcome> {
+  last_words = LastWords(ending)
+  silent = ending.run(known_packs, timing)
+  last_words.withdraw()
+
   var outcomes = Map<PackId, Outcome>()
-  for pack, _ in look {
+  for pack, _ in ending.look {
     outcomes[pack] = if silent.has(pack) { :uncertain } else { confirmed }
   }
 

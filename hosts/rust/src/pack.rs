@@ -59,6 +59,10 @@ impl Pack {
         self.state.lock().unwrap().levels.clone()
     }
 
+    pub fn has_finished(&self, batch: u64) -> bool {
+        self.state.lock().unwrap().progress >= (batch, true)
+    }
+
     /// A mute pack still obeys, but never replies.
     pub fn set_mute(&self, is_mute: bool) {
         self.state.lock().unwrap().is_mute = is_mute;

@@ -46,13 +46,13 @@ impl Theater {
         let settings: BTreeMap<_, _> = (0..CHANNELS).map(|channel| (channel, level)).collect();
         self.packs.keys().map(|&id| (id, settings.clone())).collect()
     }
+}
 
-    fn wait_for_level(&self, pack: u16, level: u8) {
-        let start = Instant::now();
-        while self.packs[&pack].levels() != all_at(level) {
-            assert!(start.elapsed() < Duration::from_secs(10), "pack {pack} isn't at {level}");
-            std::thread::sleep(Duration::from_millis(1));
-        }
+fn wait_until(condition: impl Fn() -> bool) {
+    let start = Instant::now();
+    while !condition() {
+        assert!(start.elapsed() < Duration::from_secs(10), "it never happened");
+        std::thread::sleep(Duration::from_millis(1));
     }
 }
 
@@ -120,13 +120,42 @@ fn dropping_the_call_rolls_back_and_leaves_the_rig_usable() {
     {
         let mut call = pin!(rig.run(&cue, &theater.link));
         assert!(block_on(poll_fn(|context| Poll::Ready(call.as_mut().poll(context)))).is_pending());
-        theater.wait_for_level(0, 9);
+        wait_until(|| theater.packs[&0].levels() == all_at(9));
     }
-    theater.wait_for_level(0, 0);
+    wait_until(|| theater.packs[&0].levels() == all_at(0));
 
     theater.packs[&1].set_mute(false);
     let report = block_on(rig.run(&cue, &theater.link)).unwrap();
     assert_eq!((report.batch, report.decision), (8, Decision::Committed));
+}
+
+/// Passes messages on, but returns an error for pack 1 at one step.
+struct Breaks<'a>(&'a UdpLink, Step);
+
+impl Link for Breaks<'_> {
+    fn send(&self, message: Message) -> Result<(), BoxError> {
+        if (message.pack, message.step) == (1, self.1) {
+            return Err("no route".into());
+        }
+        self.0.send(message)
+    }
+
+    async fn receive(&self, known_packs: Vec<u16>, newest_batch: u64) -> Result<Reply, BoxError> {
+        self.0.receive(known_packs, newest_batch).await
+    }
+}
+
+#[test]
+fn an_error_from_the_link_does_not_leave_the_other_packs_split() {
+    for (step, level) in [(Step::Prepare, 0), (Step::Commit, 9)] {
+        let (theater, mut rig) = start(4);
+        let result = block_on(rig.run(&theater.cue(9), &Breaks(&theater.link, step)));
+        assert!(matches!(result, Err(stet::Error::Call(error)) if error.handles_closed));
+        for pack in [0, 2, 3] {
+            wait_until(|| theater.packs[&pack].has_finished(LAST_BATCH + 1));
+            assert_eq!(theater.packs[&pack].levels(), all_at(level));
+        }
+    }
 }
 
 #[test]
