@@ -1,16 +1,21 @@
 // Changes the levels of many dimmer packs at once, on all of them or on none.
 
+must not panic
+
 import ./batch { Report }
 import ./link { BatchNumber }
-import ./look { Cue, Look, Refusal }
+import ./look { Cue, Look, PackId, Refusal }
 import ./round { Timing }
 
 // A theater's packs, with the levels that they should be showing.
 pub type Rig { look: Look, last_batch: BatchNumber, timing: Timing }
+  claim every method { @last_batch >= old @last_batch }
 
 // `look` has every pack, with the levels to go back to if its first batch is aborted. `last_batch`
 // is at least the highest batch number that the packs may have heard, or 0 if they've heard none.
 export fn Rig.new(take look: Look, last_batch: BatchNumber, timing: Timing) -> Rig {
+  claim identical(result.look(), look) and result.last_batch() == last_batch
+
   Rig { look, last_batch, timing }
 }
 
@@ -24,6 +29,24 @@ export fn Rig.last_batch(self) -> BatchNumber { @last_batch }
 // otherwise aborted. Channels that it leaves out keep their levels, so naming a pack with no
 // channels brings an uncertain pack back in line.
 export fn Rig.run(edit self, cue: Cue) waits -> Report fails Refusal {
+  // A cue is refused only if it doesn't fit the rig, or the numbers have run out.
+  claim succeeds == (look.fits(cue, old @look) and old @last_batch < u64.max_value())
+  claim if fails { identical(self, old self) }
+
+  // Each batch has a new number.
+  claim if succeeds {
+    result.batch == old @last_batch + 1 and @last_batch == result.batch
+  }
+
+  // The rig remembers all of a committed cue, and nothing of an aborted one.
+  claim every pack: PackId {
+    if succeeds and result.decision is :committed and cue.has(pack) {
+      @look.get(pack) is some(levels) and look.is_asked_for(levels, pack, cue, old @look)
+    } else {
+      @look.get(pack) == (old @look).get(pack)
+    }
+  }
+
   change = look.plan(@look, cue)
   @last_batch = @last_batch.checked_add(1) else fail Refusal.out_of_batch_numbers
 

@@ -33,7 +33,45 @@ Refusal is Shown {
 // The whole levels of the packs that a cue names, without the cue and with it.
 pub data Change { old_look: Look, new_look: Look }
 
+// Every pack and channel that the cue names is there.
+pub spec fn fits(cue: Cue, current: Look) -> Bool {
+  every pack, settings in cue {
+    current.get(pack) is some(levels) and every channel, _ in settings { channel < levels.size }
+  }
+}
+
+// The channels in `settings` have those levels, and the others have what they had.
+pub spec fn is_set(levels: [Level], earlier: [Level], settings: Map<Channel, Level>) -> Bool {
+  levels.size == earlier.size
+    and (every channel, level in settings { levels.get(channel) == level })
+    and every at in 0..levels.size {
+      levels[at] == earlier[at] or (Channel.of(at) is some(channel) and settings.has(channel))
+    }
+}
+
+// These are the whole levels that the cue asks of a pack.
+pub spec fn is_asked_for(levels: [Level], pack: PackId, cue: Cue, current: Look) -> Bool {
+  cue.get(pack) is some(settings)
+    and current.get(pack) is some(earlier)
+    and is_set(levels, earlier, settings)
+}
+
 pub fn plan(current: Look, cue: Cue) -> Change fails Refusal {
+  claim succeeds == fits(cue, current)
+  claim if succeeds {
+    every pack: PackId {
+      result.new_look.has(pack) == cue.has(pack) and result.old_look.has(pack) == cue.has(pack)
+    }
+  }
+
+  claim if succeeds {
+    every pack, levels in result.old_look { current.get(pack) == levels }
+  }
+
+  claim if succeeds {
+    every pack, levels in result.new_look { is_asked_for(levels, pack, cue, current) }
+  }
+
   var change = Change { old_look: Map(), new_look: Map() }
   for pack, settings in cue {
     levels = current.get(pack) else fail :unknown_pack(pack)
@@ -46,6 +84,9 @@ pub fn plan(current: Look, cue: Cue) -> Change fails Refusal {
 
 fn with_settings(pack: PackId, levels: [Level], settings: Map<Channel, Level>) -> List<Level>
     fails Refusal {
+  claim succeeds == every channel, _ in settings { channel < levels.size }
+  claim if succeeds { is_set(result, levels, settings) }
+
   var changed = copy levels
   for channel, level in settings {
     if channel >= changed.size { fail :unknown_channel(pack, channel) }
