@@ -3,9 +3,13 @@
 must not panic
 
 import ./batch { Report }
-import ./link { BatchNumber }
+import ./last_words
+import ./link { BatchNumber, Link, has_confirmed, was_sent }
 import ./look { Cue, Look, PackId, Refusal }
 import ./round { Timing }
+
+claim never uses Link.send except [round.send, last_words.say]
+claim never uses round.send except [Rig.run]
 
 // A theater's packs, with the levels that they should be showing.
 pub type Rig { look: Look, last_batch: BatchNumber, timing: Timing }
@@ -44,6 +48,61 @@ export fn Rig.run(edit self, cue: Cue) waits -> Report fails Refusal {
       @look.get(pack) is some(levels) and look.is_asked_for(levels, pack, cue, old @look)
     } else {
       @look.get(pack) == (old @look).get(pack)
+    }
+  }
+
+  // The report covers the cue's packs, and never has one committed beside one that rolled back.
+  claim if succeeds {
+    every pack: PackId { result.outcomes.has(pack) == cue.has(pack) }
+  }
+
+  claim if succeeds {
+    every _, outcome in result.outcomes {
+      outcome is :uncertain or (outcome is :committed) == (result.decision is :committed)
+    }
+  }
+
+  // An outcome is only reported on the pack's own word, about this very batch.
+  claim if succeeds {
+    every pack, outcome in result.outcomes {
+      match outcome {
+        :committed => has_confirmed(pack, result.batch, :commit)
+        :rolled_back => has_confirmed(pack, result.batch, :roll_back)
+        :uncertain => true
+      }
+    }
+  }
+
+  // Nobody is told to commit until everybody has prepared.
+  claim before round.send(message) {
+    if message.step is :commit {
+      every pack, _ in cue { has_confirmed(pack, message.batch, :prepare) }
+    }
+  }
+
+  // A message has this batch's number, and the levels that belong to its step.
+  claim before round.send(message) {
+    message.batch == old @last_batch + 1 and cue.has(message.pack)
+  }
+
+  claim before round.send(message) {
+    if message.step is :roll_back {
+      (old @look).get(message.pack) == message.levels
+    } else {
+      look.is_asked_for(message.levels, message.pack, cue, old @look)
+    }
+  }
+
+  // Every pack is sent the ending that's reported, and none is sent the other.
+  claim if succeeds {
+    every pack, _ in cue {
+      was_sent(pack, if result.decision is :committed { :commit } else { :roll_back })
+    }
+  }
+
+  claim if succeeds {
+    every Link.send(message) returned _ {
+      message.step is :prepare or (message.step is :commit) == (result.decision is :committed)
     }
   }
 

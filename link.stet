@@ -32,3 +32,14 @@ pub port Link {
       known_packs.has(reply.pack) and 1 <= reply.batch <= newest_batch
     }
 }
+
+// The pack has replied that it carried out this step of this batch.
+pub spec fn has_confirmed(pack: PackId, batch: BatchNumber, step: Step) -> Bool {
+  any Link.receive returned :ok(reply) {
+    reply.pack == pack and reply.batch == batch and reply.step == step
+  }
+}
+
+pub spec fn was_sent(pack: PackId, step: Step) -> Bool {
+  any Link.send(message) returned _ { message.pack == pack and message.step == step }
+}

@@ -1,7 +1,7 @@
 // One round of the protocol: tell some packs to take a step, and find out which of them did.
 
 import tasks
-import ./link { BatchNumber, Link, Message, Reply, Step }
+import ./link { BatchNumber, Link, Message, Reply, Step, has_confirmed, was_sent }
 import ./look { Look, PackId }
 
 pub type Wait = Duration where it > 0s
@@ -20,6 +20,10 @@ pub data Round { batch: BatchNumber, step: Step, look: Look }
 // Returns the packs that didn't confirm the step in time. Every pack is sent its message at least
 // once, even if the call has been canceled.
 pub fn Round.run(self, known_packs: [PackId], timing: Timing) -> Set<PackId> {
+  claim every pack in result { @look.has(pack) }
+  claim every pack, _ in @look { result.has(pack) or has_confirmed(pack, @batch, @step) }
+  claim every pack, _ in @look { was_sent(pack, @step) }
+
   deadline = Clock.monotonic() + if @step is :prepare { timing.prepare } else { timing.confirm }
   var silent = Set.of(@look.keys())
   as_cleanup(() => @send_to(silent))
@@ -49,8 +53,10 @@ fn Round.is_confirmed_by(self, reply: Reply) -> Bool {
 
 fn Round.send_to(self, packs: Set<PackId>) {
   for pack, levels in @look {
-    if packs.has(pack) {
-      Link.send(Message { pack, batch: @batch, step: @step, levels })
-    }
+    if packs.has(pack) { send(Message { pack, batch: @batch, step: @step, levels }) }
   }
 }
+
+// The rules about messages name this function, since a proof can't follow the `Link.send` in a
+// cleanup. So all but the last words have to go through it.
+fn send(message: Message) { Link.send(message) }
