@@ -12,3 +12,12 @@
 3. A pack is reported as committed or rolled back only if it said so. One that never answered is uncertain.
 4. Batch numbers only increase, and a reply that carries another batch's number changes nothing.
 5. Every level that's sent is between 0 and 255, and is one that the console asked for.
+
+## Other rules
+- All the packs of a batch have the same deadline, which counts from the start of the round. A reply that's read at the deadline or later is late.
+- A message is repeated to a pack that hasn't answered it until the round's deadline, and never after that.
+- A pack can't refuse a prepare, except by staying silent.
+- A batch involves only the packs that its cue names, so a dead pack doesn't hold up cues that leave it out.
+- An empty cue is committed. It uses up a batch number, as an aborted one does, while a refused cue sends nothing and uses none.
+- A rig runs one batch at a time, and has to be the only thing that sets its packs' levels.
+- Each of a rig's three times has to be above zero.

@@ -1,2 +1,66 @@
 # dimmer
 A library for a lighting console in Rust. It changes the levels of many dimmer packs at once, on all of them or on none.
+
+One async call runs a cue as a numbered batch. Each pack is sent a prepare message with its new levels. If they all acknowledge it before the deadline, the batch is committed. Otherwise it's aborted, and they're told to restore their old levels. The report says of each pack whether it committed, rolled back or is uncertain.
+
+## Try it
+Build the crate, and run the demo, in which one of three simulated packs stops answering:
+
+    stet release dimmer.stet --lib rust -o dist/rust
+    cargo run --manifest-path hosts/rust/Cargo.toml
+
+## Use it
+Add `stet_dimmer = { path = "dist/rust" }` to your dependencies, and implement its `Link` trait, which sends a message and receives a reply. hosts/rust/src/link.rs does that over UDP.
+
+```rust
+use std::{collections::BTreeMap, error::Error};
+use stet_dimmer::{stet::Micros, Link, Rig, Timing};
+
+async fn lights_up(link: &impl Link, last_batch: u64) -> Result<(), Box<dyn Error>> {
+    // Packs 1 and 2 have twelve channels each, and are dark. Keep one rig for the whole show.
+    let look = BTreeMap::from([(1, vec![0; 12]), (2, vec![0; 12])]);
+    let timing = Timing {
+        prepare: Micros::from_millis(50),
+        confirm: Micros::from_millis(200),
+        resend: Micros::from_millis(10),
+    };
+    let mut rig = Rig::new(&look, last_batch, &timing)?;
+
+    // Channels count from 0.
+    let cue = BTreeMap::from([(1, BTreeMap::from([(0, 255)])), (2, BTreeMap::from([(11, 128)]))]);
+    let report = rig.run(&cue, link).await?;
+    println!("{:?}: {:?}", report.decision, report.outcomes);
+    Ok(())
+}
+```
+
+- **An uncertain pack** comes back in line with the next batch that it confirms. To send one just for that, name the pack in a cue with no channels.
+- **Across a restart,** batch numbers keep increasing only if you give `Rig::new` a `last_batch` at least as high as any that was used. Save `rig.last_batch()? + 1` before each cue. The first number is `last_batch + 1`, so pass 0 for new packs.
+- **Dropping the future** aborts a batch that's still preparing, and sends the rollback once. A commit that has begun stands. The rig stays usable, and `rig.look()` has the levels that now apply.
+- **An error or a panic in your `Link`** does the same to the batch, but closes the rig, and you don't learn how the batch ended. Make a new rig with the levels that you want, and run a cue that names every pack. To avoid that, treat a message that can't be sent as lost, and return `Ok`.
+
+## What a pack has to do
+Every message has all of the pack's levels. `State::obey` in hosts/rust/src/pack.rs follows these rules.
+1. Ignore a message about a batch that's older than the newest it has heard of, and a prepare for a batch that it has already committed or rolled back.
+2. On a commit or a rollback, show the message's levels, even if it never got the prepare. On a prepare, it may show them early.
+3. Then reply with the same pack, batch and step, even to a repeat.
+
+## What's proved
+For any cue, and any replies in any order:
+- A report has exactly the cue's packs, and never has one committed beside one that rolled back.
+- A pack is reported as committed or rolled back only if it replied so, with this batch's number. So one that never answered is uncertain, and an older reply never stands in for an answer.
+- No pack is told to commit until every pack in the cue has acknowledged this batch's prepare.
+- Every pack in the cue is sent the ending that's reported, and none is sent the other.
+- A prepare or a commit carries the rig's levels with just the cue's changes, and a rollback carries them without. Levels are bytes, so they're between 0 and 255.
+- The rig remembers all of a committed cue, and nothing of an aborted one.
+- Each of a rig's batches has a higher number than the one before, and its messages carry that number.
+- A cue is refused only if it names a pack or a channel that isn't there, or the batch numbers have run out. The rig is then unchanged.
+- The library's own code doesn't panic.
+
+The compiler also checks that every staged batch is committed or aborted. Each reply is checked at run time to name a pack of the rig and a batch that has begun, and is dropped if it doesn't.
+
+## What's only tested
+- The deadlines and the resending. That includes that a batch does commit when every pack answers in time, and that a pack which confirms in time isn't reported as uncertain. It also includes the list of packs that an aborted batch names as having missed the deadline.
+- What the packs really show, which depends on their following the rules above. Simulated shows check all-or-none at every step, with slow and silent packs, cancels, and lost, repeated and reordered packets.
+- That the rollback gets out when the future is dropped, and the last messages that are sent after an error in your `Link`. The proofs don't cover those last messages.
+- The Rust console in hosts/rust/, with up to 96 packs of 512 channels.
