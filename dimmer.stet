@@ -4,12 +4,13 @@ must not panic
 
 import ./batch { Report }
 import ./last_words
-import ./link { BatchNumber, Link, has_confirmed, was_sent }
+import ./link { BatchNumber, Link, Step, has_confirmed, was_sent }
 import ./look { Cue, Look, PackId, Refusal }
-import ./round { Timing }
+import ./round { Timing, has_confirmed_within, has_waited_out }
 
 claim never uses Link.send except [round.send, last_words.say]
 claim never uses round.send except [Rig.run]
+claim never uses Link.receive except [round.Round.listen]
 
 // A theater's packs, with the levels that they should be showing.
 pub type Rig { look: Look, last_batch: BatchNumber, timing: Timing }
@@ -62,6 +63,32 @@ export fn Rig.run(edit self, cue: Cue) waits -> Report fails Refusal {
     }
   }
 
+  // A batch is committed if every pack prepared in time. Otherwise `missed` has exactly those that
+  // didn't, and they were given all of their time.
+  claim if succeeds {
+    every pack: PackId {
+      (result.decision is :aborted(missed) and missed.has(pack))
+        == (cue.has(pack)
+          and not has_confirmed_within(pack, result.batch, :prepare, old @timing.prepare))
+    }
+  }
+
+  claim if succeeds and result.decision is :aborted(missed) {
+    not missed.is_empty() and has_waited_out(:prepare, old @timing.prepare)
+  }
+
+  // A pack is uncertain exactly when it didn't confirm the ending, given all of its time.
+  claim if succeeds {
+    ending: Step = if result.decision is :committed { :commit } else { :roll_back }
+    every pack, outcome in result.outcomes {
+      if has_confirmed_within(pack, result.batch, ending, old @timing.confirm) {
+        outcome is not :uncertain
+      } else {
+        outcome is :uncertain and has_waited_out(ending, old @timing.confirm)
+      }
+    }
+  }
+
   // An outcome is only reported on the pack's own word, about this very batch.
   claim if succeeds {
     every pack, outcome in result.outcomes {
@@ -73,10 +100,13 @@ export fn Rig.run(edit self, cue: Cue) waits -> Report fails Refusal {
     }
   }
 
-  // Nobody is told to commit until everybody has prepared.
+  // Nobody is told to commit until everybody has prepared in time.
   claim before round.send(message) {
     if message.step is :commit {
-      every pack, _ in cue { has_confirmed(pack, message.batch, :prepare) }
+      every pack, _ in cue {
+        has_confirmed(pack, message.batch, :prepare)
+          and has_confirmed_within(pack, message.batch, :prepare, old @timing.prepare)
+      }
     }
   }
 

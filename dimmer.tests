@@ -31,6 +31,19 @@ test "a batch that every pack prepares is committed" {
   expect on_stage() == [[0, 255], [0, 255], [0, 255]] and rig.look().values() == on_stage()
 }
 
+test "a cue of hundreds of packs is committed, unless its very last pack is silent" {
+  is_mute = each(false, true)
+  ids = List.filled_by(300, at => PackId(at))
+  for id in ids {
+    Theater.install(id, Pack { ..dark, is_mute: is_mute and id == 299 })
+  }
+
+  var rig = Rig(Map.of(ids, id => (id, dark.levels)), 0, timing)
+  (report, _) = timed(() => rig.run(Map.of(ids, id => (id, Map.of_pairs([(0, 9)])))))
+  expect report.decision == if is_mute { :aborted(Set.of([299])) } else { :committed }
+  expect ids.all(id => Theater.pack(id).levels == [if is_mute { 0 } else { 9 }, 0])
+}
+
 test "a silent pack aborts the batch and is uncertain, and the eager pack is restored" {
   var rig = rig_with(each(Pack { ..eager, is_mute: true }, Pack { ..dark, deaf_to: Step.all }))
   (report, time) = timed(() => rig.run(set_all(1, 255)))

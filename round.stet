@@ -17,35 +17,101 @@ pub data Timing {
 
 pub data Round { batch: BatchNumber, step: Step, look: Look }
 
+// How one wait for a reply ended. `elapsed` counts from the start of the round.
+pub data Heard { reply: Reply?, elapsed: Duration, is_canceled: Bool }
+
+// The pack's word on this step was read less than `limit` into that step's round, and before any
+// cancel.
+pub spec fn has_confirmed_within(
+  pack: PackId,
+  batch: BatchNumber,
+  step: Step,
+  limit: Wait,
+) -> Bool {
+  any Round.listen(round) returned heard {
+    round.step == step
+      and heard.reply == Reply { pack, batch, step }
+      and heard.elapsed < limit
+      and not heard.is_canceled
+  }
+}
+
+// This step's round listened until `limit` was up, or the call was canceled.
+pub spec fn has_waited_out(step: Step, limit: Wait) -> Bool {
+  any Round.listen(round) returned heard {
+    round.step == step and (heard.elapsed >= limit or heard.is_canceled)
+  }
+}
+
 // Returns the packs that didn't confirm the step in time. Every pack is sent its message at least
 // once, even if the call has been canceled.
 pub fn Round.run(self, known_packs: [PackId], timing: Timing) -> Set<PackId> {
+  spec allowed = if @step is :prepare { timing.prepare } else { timing.confirm }
+
   claim every pack in result { @look.has(pack) }
   claim every pack, _ in @look { result.has(pack) or has_confirmed(pack, @batch, @step) }
   claim every pack, _ in @look { was_sent(pack, @step) }
+  claim every pack, _ in @look {
+    result.has(pack) == not has_confirmed_within(pack, @batch, @step, allowed)
+  }
 
-  deadline = Clock.monotonic() + if @step is :prepare { timing.prepare } else { timing.confirm }
+  claim result.is_empty() or has_waited_out(@step, allowed)
+
+  // It says nothing, and hears nothing, in the name of another round.
+  claim every Link.send(message) returned _ { message.step == @step }
+  claim every Round.listen(round) returned _ { round.step == @step }
+
+  // The time counts from the round's first look at the clock, which is before anything is sent.
+  claim before send(_) { Clock.monotonic called }
+  claim before Round.listen(_, _, started, _) {
+    Clock.monotonic.calls.size > 0 and Clock.monotonic.calls[0].result == started
+  }
+
+  started = Clock.monotonic()
+  limit = if @step is :prepare { timing.prepare } else { timing.confirm }
   var silent = Set.of(@look.keys())
   as_cleanup(() => @send_to(silent))
-  var resend_at = Clock.monotonic() + timing.resend
+  var resend_after = Clock.monotonic() - started + timing.resend
 
   while not silent.is_empty() {
-    time_left = min(resend_at, deadline) - Clock.monotonic()
-    heard = tasks.limit_waits(time_left, () => Link.receive(known_packs, @batch))
+    heard = @listen(known_packs, started, min(resend_after, limit))
 
     // This comes before the reply is looked at, so that a late one never counts.
-    now = Clock.monotonic()
-    if now >= deadline or tasks.is_canceled() { break }
+    if heard.elapsed >= limit or heard.is_canceled { break }
 
-    if heard is :ok(reply) and @is_confirmed_by(reply) { silent.swap_remove(reply.pack) }
-    if now >= resend_at {
+    if heard.reply is some(reply) and @is_confirmed_by(reply) { silent.swap_remove(reply.pack) }
+    if heard.elapsed >= resend_after {
       @send_to(silent)
-      resend_at = Clock.monotonic() + timing.resend
+      resend_after = Clock.monotonic() - started + timing.resend
     }
   }
 
   silent
 }
+
+// Waits for one reply, until the round is `until` old. The rules about deadlines name this
+// function, since it pairs each reply with the time when it was read.
+fn Round.listen(self, known_packs: [PackId], started: MonotonicTime, until: Duration) -> Heard {
+  claim Link.receive.calls.size == 1
+  claim every Link.receive returned received {
+    if received is :ok(reply) { result.reply == reply } else { result.reply is none }
+  }
+
+  claim last Clock.monotonic returned now and result.elapsed == now - started
+  claim after Link.receive returned _ { Clock.monotonic called and is_canceled called }
+  claim last is_canceled returned answer and result.is_canceled == answer
+
+  time_left = until - (Clock.monotonic() - started)
+  received = tasks.limit_waits(time_left, () => Link.receive(known_packs, @batch))
+  Heard {
+    reply: if received is :ok(reply) { reply } else { none },
+    elapsed: Clock.monotonic() - started,
+    is_canceled: is_canceled(),
+  }
+}
+
+// A claim can't name `tasks.is_canceled` itself.
+fn is_canceled() -> Bool { tasks.is_canceled() }
 
 fn Round.is_confirmed_by(self, reply: Reply) -> Bool {
   reply.batch == @batch and reply.step == @step
