@@ -14,12 +14,13 @@ claim never uses Link.receive except [round.Round.listen]
 
 // A theater's packs, with the levels that they should be showing.
 pub type Rig { look: Look, last_batch: BatchNumber, timing: Timing }
-  claim every method { @last_batch >= old @last_batch }
+  claim every method { @last_batch >= old @last_batch and @timing == old @timing }
 
 // `look` has every pack, with the levels to go back to if its first batch is aborted. `last_batch`
 // is at least the highest batch number that the packs may have heard, or 0 if they've heard none.
 export fn Rig.new(take look: Look, last_batch: BatchNumber, timing: Timing) -> Rig {
   claim identical(result.look(), look) and result.last_batch() == last_batch
+  claim result.timing == timing
 
   Rig { look, last_batch, timing }
 }
@@ -62,6 +63,9 @@ export fn Rig.run(edit self, cue: Cue) waits -> Report fails Refusal {
       outcome is :uncertain or (outcome is :committed) == (result.decision is :committed)
     }
   }
+
+  // Every round runs on the rig's own timing.
+  claim before round.Round.run(_, _, timing) { timing == old @timing }
 
   // A batch is committed if every pack prepared in time. Otherwise `missed` has exactly those that
   // didn't, and they were given all of their time.
@@ -123,10 +127,11 @@ export fn Rig.run(edit self, cue: Cue) waits -> Report fails Refusal {
     }
   }
 
-  // Every pack is sent the ending that's reported, and none is sent the other.
+  // Every pack is sent a prepare and the ending that's reported, and none is sent the other.
   claim if succeeds {
     every pack, _ in cue {
-      was_sent(pack, if result.decision is :committed { :commit } else { :roll_back })
+      was_sent(pack, :prepare)
+        and was_sent(pack, if result.decision is :committed { :commit } else { :roll_back })
     }
   }
 
@@ -142,6 +147,11 @@ export fn Rig.run(edit self, cue: Cue) waits -> Report fails Refusal {
   known_packs = @look.keys()
   staged = batch.stage(@last_batch, change, known_packs, @timing)
   if not staged.missed.is_empty() { return staged.abort(known_packs, @timing) }
+
+  prove every pack, _ in cue {
+    has_confirmed(pack, @last_batch, :prepare)
+      and has_confirmed_within(pack, @last_batch, :prepare, @timing.prepare)
+  }
 
   for pack, levels in staged.change.new_look { @look[pack] = levels }
   staged.commit(known_packs, @timing)

@@ -68,6 +68,62 @@ test "a pack that misses the commit is uncertain, and the others keep the new le
   expect on_stage() == [[0, 255], [0, 255], [0, 0]]
 }
 
+test "one lost message or reply costs a cue one resend, and nothing else" {
+  lost = [each(Step.prepare, :commit)]
+  var rig =
+    rig_with(each(Pack { ..dark, lost_messages: lost }, Pack { ..dark, lost_replies: lost }))
+  (report, time) = timed(() => rig.run(set_all(1, 255)))
+  expect report.decision == :committed and time == timing.resend + 4ms
+  expect report.outcomes.values() == [:committed, :committed, :committed]
+  expect on_stage() == [[0, 255], [0, 255], [0, 255]]
+}
+
+type Millis = Int where 1 <= it <= 60
+type Few = Int where 0 <= it <= 3
+
+// How many of a pack's packets are lost in one round.
+data Losses { messages: Few, replies: Few }
+data Luck { preparing: Losses, ending: Losses }
+
+fn losing(prepares: Few, endings: Few) -> List<Step> {
+  List.filled(prepares, Step.prepare)
+    + List.filled(endings, Step.commit)
+    + List.filled(endings, Step.roll_back)
+}
+
+// Each loss costs one resend, and then the round trip takes 2 ms.
+fn Losses.answer_time(self, resend: Duration) -> Duration { resend * (@messages + @replies) + 2ms }
+
+test "the rig's timing and the lost packets decide each cue exactly" (
+  times: [Millis; 3],
+  cues: [[Luck; 3]; 2],
+) {
+  (prepare, confirm, resend) = (1ms * times[0], 1ms * times[1], 1ms * times[2])
+  ids: List<PackId> = [1, 2, 3]
+  var rig = Rig(Map.of(ids, id => (id, dark.levels)), 0, Timing { prepare, confirm, resend })
+
+  for lucks in cues {
+    for at, luck in lucks {
+      lost_messages = losing(luck.preparing.messages, luck.ending.messages)
+      lost_replies = losing(luck.preparing.replies, luck.ending.replies)
+      Theater.install(ids[at], Pack { ..dark, lost_messages, lost_replies })
+    }
+
+    (report, time) = timed(() => rig.run(set_all(0, 9)))
+
+    prepared = lucks.map(luck => luck.preparing.answer_time(resend))
+    ended = lucks.map(luck => luck.ending.answer_time(resend))
+    late = ids.filter(id => prepared[id - 1] >= prepare)
+    confirmed: Outcome = if late.is_empty() { :committed } else { :rolled_back }
+    expect report.decision == if late.is_empty() { :committed } else { :aborted(Set.of(late)) }
+    expect report.outcomes.values()
+      == ended.map(at => if at < confirm { confirmed } else { :uncertain })
+    expect time == min(prepared.max() else 0s, prepare) + min(ended.max() else 0s, confirm)
+
+    idle_for(5ms)
+  }
+}
+
 test "a pack that missed a commit rolls back to the same look as the others" {
   var rig = rig_with(Pack { ..dark, deaf_to: [:commit] })
   _ = rig.run(set_all(0, 100))

@@ -57,6 +57,17 @@ pub fn Round.run(self, known_packs: [PackId], timing: Timing) -> Set<PackId> {
 
   claim result.is_empty() or has_waited_out(@step, allowed)
 
+  // Every pack is asked before the waiting begins. None is asked again once it has answered, or
+  // once the time is up.
+  claim before Round.listen(_, _, _, until) {
+    until <= allowed and every pack, _ in @look { was_sent(pack, @step) }
+  }
+
+  claim before send(message) {
+    not has_confirmed_within(message.pack, @batch, @step, allowed)
+      and not has_waited_out(@step, allowed)
+  }
+
   // It says nothing, and hears nothing, in the name of another round.
   claim every Link.send(message) returned _ { message.step == @step }
   claim every Round.listen(round) returned _ { round.step == @step }

@@ -15,6 +15,9 @@ pub data Pack {
   deaf_to: List<Step> = [],
   // It obeys, but its replies never arrive.
   is_mute: Bool = false,
+  // For each of these, the next message or reply with that step is lost.
+  lost_messages: List<Step> = [],
+  lost_replies: List<Step> = [],
   // The newest batch that it has heard of, and the step that it has reached there.
   batch: BatchNumber = 0,
   step: Step = :prepare,
@@ -27,6 +30,13 @@ fn Pack.obey(edit self, message: Message) -> Bool {
 
   (@batch, @step) = (message.batch, message.step)
   if @is_eager or message.step is not :prepare { @levels = message.levels }
+  true
+}
+
+// Uses up one of the planned losses, or returns false if there's none for this step.
+fn take_loss(edit losses: List<Step>, step: Step) -> Bool {
+  at = losses.find(step) else return false
+  _ = losses.remove(at)
   true
 }
 
@@ -49,8 +59,11 @@ fn FakeTheater.install(edit self, id: PackId, pack: Pack) { @packs[id] = pack }
 fn FakeTheater.pack(self, id: PackId) -> Pack { @packs.get(id) else panic("no such pack") }
 
 fn FakeTheater.post(edit self, message: Message) {
-  pack = @pack(message.pack)
-  if not pack.deaf_to.has(message.step) { @launch(:to_pack(message), pack.latency) }
+  edit pack = @packs.get(message.pack) else panic("no such pack")
+  if pack.deaf_to.has(message.step) or take_loss(edit pack.lost_messages, message.step) { return }
+
+  latency = pack.latency
+  @launch(:to_pack(message), latency)
 }
 
 // Has a reply arrive that no pack has just sent.
@@ -84,7 +97,9 @@ fn FakeTheater.deliver(edit self) -> Bool {
     :to_console(reply) => @inbox.push_back(reply)
     :to_pack(message) => {
       edit pack = @packs.get(message.pack) else panic("no such pack")
-      if pack.obey(message) and not pack.is_mute {
+      if pack.obey(message)
+          and not pack.is_mute
+          and not take_loss(edit pack.lost_replies, message.step) {
         reply = Reply { pack: message.pack, batch: message.batch, step: message.step }
         latency = pack.latency
         @launch(:to_console(reply), latency)
@@ -97,11 +112,12 @@ fn FakeTheater.deliver(edit self) -> Bool {
 
 fn FakeTheater.next_reply(edit self) -> Reply? { @inbox.pop_front() }
 
-// Lets a millisecond pass, or returns false if the wait was interrupted.
+// Lets a millisecond pass, or returns false if the wait was interrupted. Either way, what's due is
+// delivered, so that a resend at the same moment doesn't hold it up.
 fn tick() -> Bool {
-  if tasks.sleep(1ms) is not :woke { return false }
+  has_slept = tasks.sleep(1ms) is :woke
   while Theater.deliver() {}
-  true
+  has_slept
 }
 
 // Lets the network run while the console isn't listening.
