@@ -104,6 +104,14 @@ export fn Rig.run(edit self, cue: Cue) waits -> Report fails Refusal {
     }
   }
 
+  // No reply gets in unless it names a pack of the rig and a batch that has begun. This is only
+  // true because of the guard on `Link.receive`, and of what that's given to compare with.
+  claim every Link.receive returned received {
+    if received is :ok(reply) {
+      (old @look).has(reply.pack) and 1 <= reply.batch <= old @last_batch + 1
+    }
+  }
+
   // Nobody is told to commit until everybody has prepared in time.
   claim before round.send(message) {
     if message.step is :commit {

@@ -150,6 +150,15 @@ test "answers to an earlier batch don't speak for a pack that has gone silent" {
   expect report.decision == :aborted(Set.of([3])) and report.outcomes.get(3) == Outcome.uncertain
 }
 
+test "replies are checked against the whole rig and the current batch" {
+  var rig = rig_with(dark, last_batch: 41)
+  _ = rig.run(Map.of_pairs([(2, Map())]))
+  expect Link.receive called
+  expect Link.receive.calls.all(call => {
+    call.args.known_packs == [1, 2, 3] and call.args.newest_batch == 42
+  })
+}
+
 test "aborted and empty batches use up a number, and a refused cue doesn't" {
   var rig = rig_with(Pack { ..dark, is_mute: true }, last_batch: 41)
   expect rig.run(set_all(2, 9)) fails :unknown_channel(1, 2)

@@ -57,6 +57,10 @@ pub fn Round.run(self, known_packs: [PackId], timing: Timing) -> Set<PackId> {
 
   claim result.is_empty() or has_waited_out(@step, allowed)
 
+  claim every Link.receive returned received {
+    if received is :ok(reply) { known_packs.has(reply.pack) and 1 <= reply.batch <= @batch }
+  }
+
   // Every pack is asked before the waiting begins. None is asked again once it has answered, or
   // once the time is up.
   claim before Round.listen(_, _, _, until) {
