@@ -3,7 +3,7 @@
 must not panic
 
 import ./batch { Report }
-import ./last_words
+import ./last_words { LastWords }
 import ./link { BatchNumber, Link, Step, has_confirmed, was_sent }
 import ./look { Cue, Look, PackId, Refusal }
 import ./round { Timing, has_confirmed_within, has_waited_out }
@@ -148,6 +148,33 @@ export fn Rig.run(edit self, cue: Cue) waits -> Report fails Refusal {
       message.step is :prepare or (message.step is :commit) == (result.decision is :committed)
     }
   }
+
+  // The last words, which are sent if the `Link` stops the call, keep the same rules.
+  claim before LastWords.new(ending) {
+    ending.batch == old @last_batch + 1
+      and every pack: PackId { ending.look.has(pack) == cue.has(pack) }
+  }
+
+  claim before LastWords.new(ending) {
+    every pack, levels in ending.look {
+      match ending.step {
+        :prepare => false
+        :roll_back => (old @look).get(pack) == levels
+        :commit => look.is_asked_for(levels, pack, cue, old @look)
+          and has_confirmed_within(pack, ending.batch, :prepare, old @timing.prepare)
+      }
+    }
+  }
+
+  // Each round runs with one set of last words ready. They roll back a batch that's preparing, and
+  // otherwise repeat its ending.
+  claim before round.Round.run(running) {
+    LastWords.new.calls.size == LastWords.withdraw.calls.size + 1
+      and last LastWords.new(ending) returned _
+      and ending.step == if running.step is :prepare { :roll_back } else { running.step }
+  }
+
+  claim LastWords.new.calls.size == LastWords.withdraw.calls.size
 
   change = look.plan(@look, cue)
   @last_batch = @last_batch.checked_add(1) else fail Refusal.out_of_batch_numbers

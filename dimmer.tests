@@ -31,6 +31,13 @@ test "a batch that every pack prepares is committed" {
   expect on_stage() == [[0, 255], [0, 255], [0, 255]] and rig.look().values() == on_stage()
 }
 
+test "a cue that goes well sends each pack one prepare and one commit" {
+  var rig = rig_with(dark)
+  _ = timed(() => rig.run(set_all(1, 255)))
+  expect Link.send.calls.map(call => (call.args.message.step, call.args.message.pack))
+    == [(:prepare, 1), (:prepare, 2), (:prepare, 3), (:commit, 1), (:commit, 2), (:commit, 3)]
+}
+
 test "a cue of hundreds of packs is committed, unless its very last pack is silent" {
   is_mute = each(false, true)
   ids = List.filled_by(300, at => PackId(at))

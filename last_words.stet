@@ -11,6 +11,16 @@ pub unique type LastWords { words: List<LastWord> }
 
 // The round's messages will be sent once if the call is stopped before `withdraw`.
 pub fn LastWords.new(round: Round) -> LastWords {
+  claim every word in result.words {
+    word.message.batch == round.batch
+      and word.message.step == round.step
+      and round.look.get(word.message.pack) == word.message.levels
+  }
+
+  claim every pack, _ in round.look {
+    any word in result.words { word.message.pack == pack }
+  }
+
   var words = List<LastWord>()
   for pack, levels in round.look {
     message = Message { pack, batch: round.batch, step: round.step, levels }
@@ -24,4 +34,9 @@ pub fn LastWords.withdraw(take self) {
   for word in take @words { word.cancel_cleanup() }
 }
 
-fn say(message: Message) { Link.send(message) }
+fn say(message: Message) {
+  claim Link.send.calls.size == 1
+  claim before Link.send(sent) { sent == message }
+
+  Link.send(message)
+}

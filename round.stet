@@ -140,4 +140,9 @@ fn Round.send_to(self, packs: Set<PackId>) {
 
 // The rules about messages name this function, since a proof can't follow the `Link.send` in a
 // cleanup. So all but the last words have to go through it.
-fn send(message: Message) { Link.send(message) }
+fn send(message: Message) {
+  claim Link.send.calls.size == 1
+  claim before Link.send(sent) { sent == message }
+
+  Link.send(message)
+}

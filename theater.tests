@@ -48,11 +48,22 @@ pub type FakeTheater {
   in_flight: List<InFlight> = [],
   inbox: Deque<Reply> = Deque(),
   is_rough: Bool = false,
+  calls_until_break: Int? = none,
 }
 
 pub fn FakeTheater.new() -> FakeTheater { FakeTheater {} }
 
-pub shared port Theater = FakeTheater { install, pack, roughen, post, inject, deliver, next_reply }
+pub shared port Theater = FakeTheater {
+  install,
+  pack,
+  roughen,
+  break_after,
+  is_breaking,
+  post,
+  inject,
+  deliver,
+  next_reply,
+}
 
 fn FakeTheater.install(edit self, id: PackId, pack: Pack) { @packs[id] = pack }
 
@@ -73,6 +84,15 @@ fn FakeTheater.inject(edit self, reply: Reply, delay: Duration) {
 
 // From now on, packets are often lost, repeated or held up for longer than a batch takes.
 fn FakeTheater.roughen(edit self) { @is_rough = true }
+
+// The link will serve this many calls, and panic in the next one. After that it works again.
+fn FakeTheater.break_after(edit self, calls: Size) { @calls_until_break = calls }
+
+fn FakeTheater.is_breaking(edit self) -> Bool {
+  left = @calls_until_break else return false
+  @calls_until_break = if left > 0 { left - 1 } else { none }
+  left == 0
+}
 
 fn FakeTheater.launch(edit self, packet: Packet, latency: Duration) {
   if @goes_wrong("lost packet") { return }
@@ -130,9 +150,13 @@ pub fn idle_for(time: Duration) {
 pub data FakeLink {}
 
 pub FakeLink is Link {
-  fn send(self, message: Message) { Theater.post(message) }
+  fn send(self, message: Message) {
+    if Theater.is_breaking() { panic("the link broke") }
+    Theater.post(message)
+  }
 
   fn receive(self, _known_packs: [PackId], _newest_batch: BatchNumber) -> Link.receive {
+    if Theater.is_breaking() { panic("the link broke") }
     loop {
       if Theater.next_reply() is some(reply) { return :ok(reply) }
       if not tick() { return :canceled }

@@ -1,0 +1,76 @@
+// Breaks the link partway through a cue, and looks at what the packs are left with.
+
+import sim
+import tasks
+import ./dimmer { Rig }
+import ./link { BatchNumber, Step }
+import ./look { Level, PackId }
+import ./round { Timing }
+import ./theater { FakeLink, FakeTheater, Pack, Theater, idle_for }
+
+with Theater = FakeTheater(), Link = FakeLink {}
+
+const timing = Timing { prepare: 50ms, confirm: 100ms, resend: 20ms }
+const ids: List<PackId> = [1, 2, 3]
+
+// Sets channel 0 of every pack from a new rig, and returns false if the call was stopped.
+fn run_cue(last_batch: BatchNumber, level: Level) -> Bool {
+  _ = tasks.isolated(() => {
+    var rig = Rig(Map.of(ids, id => (id, [0, Level(id)])), last_batch, timing)
+    rig.run(Map.of(ids, id => (id, Map.of_pairs([(0, level)]))))
+  }) catch tasks.StopReport(_) {
+    return false
+  }
+
+  true
+}
+
+fn expect_all_at(batch: BatchNumber, step: Step, level: Level) {
+  idle_for(10ms)
+  for id in ids {
+    pack = Theater.pack(id)
+    expect (pack.batch, pack.step, pack.levels) == (batch, step, [level, Level(id)])
+  }
+}
+
+fn set_up(last_batch: BatchNumber, is_third_mute: Bool) {
+  sim.set_max_delay(0ms)
+  sim.allow_panics(1)
+  for id in ids {
+    is_mute = is_third_mute and id == 3
+    Theater.install(id, Pack {
+      levels: [0, Level(id)],
+      is_eager: id != 2,
+      is_mute,
+      batch: last_batch,
+    })
+  }
+}
+
+const last_batches: List<BatchNumber> = [0, 1, 41, 1 << 32, u64.max_value() - 2]
+
+test "whichever call breaks, every pack ends the batch the same way, and takes the next one" {
+  last_batch = each(last_batches)
+  set_up(last_batch, is_third_mute: false)
+
+  // Each of the two rounds has three sends, and then three receives.
+  good_calls = each(0..12)
+  Theater.break_after(good_calls)
+  expect not run_cue(last_batch, 9)
+  (step, level): (Step, Level) = if good_calls < 6 { (:roll_back, 0) } else { (:commit, 9) }
+  expect_all_at(last_batch + 1, step, level)
+
+  expect run_cue(last_batch + 1, 200)
+  expect_all_at(last_batch + 2, :commit, 200)
+}
+
+test "whichever call breaks in a batch that can't commit, every pack is rolled back" {
+  last_batch = each(last_batches)
+  set_up(last_batch, is_third_mute: true)
+
+  // With its resends, the prepare round makes 10 calls, and the rollback 14.
+  good_calls = each(0..=24)
+  Theater.break_after(good_calls)
+  expect run_cue(last_batch, 9) == (good_calls == 24)
+  expect_all_at(last_batch + 1, :roll_back, 0)
+}
