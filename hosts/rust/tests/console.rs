@@ -165,8 +165,10 @@ fn a_bad_cue_or_timing_is_refused() {
     let refusal = Refusal::UnknownChannel { pack: 0, channel: CHANNELS };
     let result = block_on(rig.run(&cue, &theater.link));
     assert!(matches!(result, Err(stet::Error::Failed(why)) if why == refusal));
-    for resend in [-1, 0, (1 << 60) + 1, i64::MAX].map(Micros) {
-        assert!(Rig::new(&BTreeMap::new(), 0, &Timing { resend, ..TIMING }).is_err());
+    for bad in [-1, 0, (1 << 60) + 1, i64::MAX].map(Micros) {
+        assert!(Rig::new(&BTreeMap::new(), 0, &Timing { prepare: bad, ..TIMING }).is_err());
+        assert!(Rig::new(&BTreeMap::new(), 0, &Timing { confirm: bad, ..TIMING }).is_err());
+        assert!(Rig::new(&BTreeMap::new(), 0, &Timing { resend: bad, ..TIMING }).is_err());
     }
 }
 
