@@ -37,7 +37,18 @@ export fn Rig.last_batch(self) -> BatchNumber { @last_batch }
 export fn Rig.run(edit self, cue: Cue) waits -> Report fails Refusal {
   // A cue is refused only if it doesn't fit the rig, or the numbers have run out.
   claim succeeds == (look.fits(cue, old @look) and old @last_batch < u64.max_value())
-  claim if fails { identical(self, old self) }
+  claim if fails { identical(self, old self) and Link.send never called }
+
+  // The reason that's given is true.
+  claim if fails Refusal.unknown_pack(pack) { cue.has(pack) and not (old @look).has(pack) }
+  claim if fails Refusal.unknown_channel(pack, channel) {
+    cue.get(pack) is some(settings)
+      and settings.has(channel)
+      and (old @look).get(pack) is some(levels)
+      and channel >= levels.size
+  }
+
+  claim if fails Refusal.out_of_batch_numbers { old @last_batch == u64.max_value() }
 
   // Each batch has a new number.
   claim if succeeds {
