@@ -68,3 +68,37 @@ impl Pack {
         self.state.lock().unwrap().is_mute = is_mute;
     }
 }
+
+#[cfg(test)]
+mod tests {
+    use super::*;
+    use Step::{Commit, Prepare, RollBack};
+
+    /// The loopback address hardly ever reorders or loses a datagram, so no other test gets here.
+    #[test]
+    fn a_pack_follows_the_three_rules_whatever_order_messages_come_in() {
+        // A message's batch, step and level, whether it's answered, and then what an eager pack
+        // and a patient one show.
+        let script = [
+            (7, Prepare, 70, true, [70, 0]),
+            (7, Prepare, 70, true, [70, 0]),
+            (6, Commit, 60, false, [70, 0]),
+            (7, RollBack, 1, true, [1, 1]),
+            (7, Prepare, 70, false, [1, 1]),
+            (7, RollBack, 1, true, [1, 1]),
+            (9, Commit, 90, true, [90, 90]),
+            (9, Prepare, 90, false, [90, 90]),
+            (8, RollBack, 1, false, [90, 90]),
+            (10, Prepare, 100, true, [100, 90]),
+        ];
+        let mut packs =
+            [true, false].map(|is_eager| State { levels: vec![0], is_eager, ..State::default() });
+        for (batch, step, level, is_answered, shown) in script {
+            let message = Message { pack: 1, batch, step, levels: vec![level] };
+            for (pack, shown) in packs.iter_mut().zip(shown) {
+                assert_eq!(pack.obey(&message), is_answered, "{message:?}");
+                assert_eq!(pack.levels, [shown], "{message:?}");
+            }
+        }
+    }
+}
