@@ -8,13 +8,13 @@
 
 ## What must always hold
 1. When a batch ends, no pack that confirmed an outcome shows new levels while another shows old ones.
-2. A batch is committed only if every pack in it acknowledged its prepare message in time. Otherwise it's aborted, and every pack is told to restore its old levels.
+2. A batch is committed exactly when every pack in it acknowledged its prepare message in time. Otherwise it's aborted, the report names just the packs that didn't, and every pack is told to restore its old levels.
 3. A pack is reported as committed or rolled back only if it said so. One that never answered is uncertain.
 4. Batch numbers only increase, and a reply that carries another batch's number changes nothing.
 5. Every level that's sent is between 0 and 255, and is one that the console asked for.
 
 ## Other rules
-- All the packs of a batch have the same deadline, which counts from the start of the round. A reply that's read at the deadline or later is late.
+- All the packs of a batch have the same deadline, which counts from the start of the round. A reply that's read at the deadline or later is late, and so is one that's read after a cancel.
 - A message is repeated to a pack that hasn't answered it until the round's deadline, and never after that.
 - A pack can't refuse a prepare, except by staying silent.
 - A batch involves only the packs that its cue names, so a dead pack doesn't hold up cues that leave it out.

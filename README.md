@@ -35,6 +35,7 @@ async fn lights_up(link: &impl Link, last_batch: u64) -> Result<(), Box<dyn Erro
 ```
 
 - **An uncertain pack** comes back in line with the next batch that it confirms. To send one just for that, name the pack in a cue with no channels.
+- **Keep `resend` longer than a round trip.** A shorter one floods the packs with repeats, and the replies to those can hold up the ones that matter until they're late.
 - **Across a restart,** batch numbers keep increasing only if you give `Rig::new` a `last_batch` at least as high as any that was used. Save `rig.last_batch()? + 1` before each cue. The first number is `last_batch + 1`, so pass 0 for new packs.
 - **Dropping the future** aborts a batch that's still preparing, and sends the rollback once. A commit that has begun stands. The rig stays usable, and `rig.look()` has the levels that now apply.
 - **An error or a panic in your `Link`** does the same to the batch, but closes the rig, and you don't learn how the batch ended. Make a new rig with the levels that you want, and run a cue that names every pack. To avoid that, treat a message that can't be sent as lost, and return `Ok`.
@@ -46,21 +47,30 @@ Every message has all of the pack's levels. `State::obey` in hosts/rust/src/pack
 3. Then reply with the same pack, batch and step, even to a repeat.
 
 ## What's proved
-For any cue, and any replies in any order:
+An answer is *in time* if the library reads it before its round's deadline, and before the call is canceled. For any cue, any timing, and any replies in any order:
 - A report has exactly the cue's packs, and never has one committed beside one that rolled back.
-- A pack is reported as committed or rolled back only if it replied so, with this batch's number. So one that never answered is uncertain, and an older reply never stands in for an answer.
-- No pack is told to commit until every pack in the cue has acknowledged this batch's prepare.
-- Every pack in the cue is sent the ending that's reported, and none is sent the other.
+- No pack is told to commit until every pack in the cue has acknowledged this batch's prepare in time.
+- A batch is aborted only if some pack didn't, and only once the deadline has passed or the call is canceled. `missed` names exactly those packs.
+- A pack is reported as committed or rolled back exactly when it replied so in time, with this batch's number. So one that never answered is uncertain, and an older reply never stands in for an answer. It's uncertain only after the whole wait, or a cancel.
+- Every pack in the cue is sent a prepare and the ending that's reported, and none is sent the other ending.
+- A message isn't repeated once the library has read the pack's answer, or has seen the deadline pass.
 - A prepare or a commit carries the rig's levels with just the cue's changes, and a rollback carries them without. Levels are bytes, so they're between 0 and 255.
-- The rig remembers all of a committed cue, and nothing of an aborted one.
+- The rig remembers all of a committed cue, and nothing of an aborted one. It keeps the timing that it was given, and every round is run with that.
 - Each of a rig's batches has a higher number than the one before, and its messages carry that number.
-- A cue is refused only if it names a pack or a channel that isn't there, or the batch numbers have run out. The rig is then unchanged.
+- Throughout each round, every pack in the cue has a last message ready in case your `Link` breaks. That's the rollback while the batch is preparing, and after that its ending, with the same number and levels as above.
+- A cue is refused only if it names a pack or a channel that isn't there, or the batch numbers have run out, and the reason that's given is true. Nothing is then sent, and the rig is unchanged.
 - The library's own code doesn't panic.
 
-The compiler also checks that every staged batch is committed or aborted. Each reply is checked at run time to name a pack of the rig and a batch that has begun, and is dropped if it doesn't.
+The compiler also checks that every staged batch is committed or aborted.
+
+The proofs stop at the `Link`, so "sent" means handed to it. They take the clock and the cancel as Stet's runtime reports them, and they don't show that a call ends.
+
+## What's checked at run time
+- Each reply has to name a pack of the rig, and a batch from 1 to the current one. It's proved that no other reply gets past this check. That the call then carries on without it is only tested.
+- Each of a rig's three times has to be above zero, or `Rig::new` rejects it.
 
 ## What's only tested
-- The deadlines and the resending. That includes that a batch does commit when every pack answers in time, and that a pack which confirms in time isn't reported as uncertain. It also includes the list of packs that an aborted batch names as having missed the deadline.
+- How long each wait lasts, and so that a reply which arrives in time is read in time, and that a round ends at its deadline. Also that messages are repeated at the `resend` interval, so that a cue gets over lost packets. Whole cues are compared with a model, on generated timings and losses.
 - What the packs really show, which depends on their following the rules above. Simulated shows check all-or-none at every step, with slow and silent packs, cancels, and lost, repeated and reordered packets.
-- That the rollback gets out when the future is dropped, and the last messages that are sent after an error in your `Link`. The proofs don't cover those last messages.
-- The Rust console in hosts/rust/, with up to 96 packs of 512 channels.
+- That the rollback gets out when the future is dropped, and that the last messages get out after an error or a panic in your `Link`. The tests break each call of the `Link` in turn, with low and high batch numbers.
+- The Rust console in hosts/rust/, with up to 96 packs of 512 channels over UDP, and the crate with 65,536 packs in memory.
