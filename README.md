@@ -53,7 +53,7 @@ An answer is *in time* if the library reads it before its round's deadline, and 
 - A batch is aborted only if some pack didn't, and only once the deadline has passed or the call is canceled. `missed` names exactly those packs.
 - A pack is reported as committed or rolled back exactly when it replied so in time, with this batch's number. So one that never answered is uncertain, and an older reply never stands in for an answer. It's uncertain only after the whole wait, or a cancel.
 - Every pack in the cue is sent a prepare and the ending that's reported, and none is sent the other ending.
-- A message isn't repeated once the library has read the pack's answer, or has seen the deadline pass.
+- Unless your `Link` breaks, a message isn't repeated once the library has read the pack's answer, or has seen the deadline pass.
 - A prepare or a commit carries the rig's levels with just the cue's changes, and a rollback carries them without. Levels are bytes, so they're between 0 and 255.
 - The rig remembers all of a committed cue, and nothing of an aborted one. It keeps the timing that it was given, and every round is run with that.
 - Each of a rig's batches has a higher number than the one before, and its messages carry that number.
