@@ -85,6 +85,22 @@ test "one lost message or reply costs a cue one resend, and nothing else" {
   expect on_stage() == [[0, 255], [0, 255], [0, 255]]
 }
 
+test "four dozen healthy packs all confirm, though reading their answers outlasts a resend" {
+  ids = List.filled_by(48, at => PackId(at))
+  for id in ids { Theater.install(id, dark) }
+  Theater.set_read_time(1ms)
+
+  var rig = Rig(Map.of(ids, id => (id, dark.levels)), 0, Timing {
+    prepare: 60ms,
+    confirm: 60ms,
+    resend: 10ms,
+  })
+
+  (report, time) = timed(() => rig.run(Map.of(ids, id => (id, Map.of_pairs([(0, 9)])))))
+  expect report.outcomes.values().count(outcome => outcome is :committed) == 48
+  expect time == 100ms and Link.send.calls.size == 96
+}
+
 type Millis = Int where 1 <= it <= 60
 type Few = Int where 0 <= it <= 3
 

@@ -49,6 +49,7 @@ pub type FakeTheater {
   inbox: Deque<Reply> = Deque(),
   is_rough: Bool = false,
   calls_until_break: Int? = none,
+  time_per_read: Duration = 0s,
 }
 
 pub fn FakeTheater.new() -> FakeTheater { FakeTheater {} }
@@ -59,6 +60,8 @@ pub shared port Theater = FakeTheater {
   roughen,
   break_after,
   is_breaking,
+  set_read_time,
+  read_time,
   post,
   inject,
   deliver,
@@ -93,6 +96,11 @@ fn FakeTheater.is_breaking(edit self) -> Bool {
   @calls_until_break = if left > 0 { left - 1 } else { none }
   left == 0
 }
+
+// How long the link takes to hand over each reply that has arrived. Nothing interrupts that.
+fn FakeTheater.set_read_time(edit self, time: Duration) { @time_per_read = time }
+
+fn FakeTheater.read_time(self) -> Duration { @time_per_read }
 
 fn FakeTheater.launch(edit self, packet: Packet, latency: Duration) {
   if @goes_wrong("lost packet") { return }
@@ -158,7 +166,12 @@ pub FakeLink is Link {
   fn receive(self, _known_packs: [PackId], _newest_batch: BatchNumber) -> Link.receive {
     if Theater.is_breaking() { panic("the link broke") }
     loop {
-      if Theater.next_reply() is some(reply) { return :ok(reply) }
+      if Theater.next_reply() is some(reply) {
+        time = Theater.read_time()
+        if time > 0s { as_cleanup(() => idle_for(time)) }
+        return :ok(reply)
+      }
+
       if not tick() { return :canceled }
     }
   }

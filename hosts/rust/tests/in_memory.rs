@@ -156,3 +156,17 @@ fn the_largest_rig_commits_a_cue_for_all_of_its_packs() {
     assert!(report.outcomes == packs.iter().map(|&pack| (pack, Outcome::Committed)).collect());
     assert!(wires.last_messages() == messages(&packs, 1, Step::Commit, NEW));
 }
+
+#[test]
+fn the_shortest_resend_does_not_drown_the_answers_of_healthy_packs() {
+    let packs: Vec<u16> = (0..1000).collect();
+    let wait = Micros::from_secs(2);
+    let timing = Timing { prepare: wait, confirm: wait, resend: Micros(1) };
+    let mut rig = Rig::new(&look(&packs, OLD), 0, &timing).unwrap();
+    let wires = Wires::default();
+    for _ in 0..3 {
+        let report = block_on(rig.run(&cue(&packs), &wires)).unwrap();
+        let committed = report.outcomes.values().filter(|&outcome| *outcome == Outcome::Committed);
+        assert_eq!(committed.count(), packs.len());
+    }
+}
