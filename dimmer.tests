@@ -147,6 +147,34 @@ test "the rig's timing and the lost packets decide each cue exactly" (
   }
 }
 
+type Dozens = Int where 1 <= it <= 36
+type Micros = Int where 1 <= it <= 5000
+
+// The deadlines leave time for the round trip, and to read each pack's answer once.
+test "healthy packs confirm every cue, however many there are and however slowly they're read" (
+  count: Dozens,
+  read_ms: Few,
+  spare: Micros,
+) {
+  ids = List.filled_by(count, at => PackId(at))
+  for id in ids { Theater.install(id, dark) }
+  Theater.set_read_time(1ms * read_ms)
+
+  (round_trip, reading) = (2ms, 1ms * read_ms * count)
+  wait = round_trip + reading + 1ms
+  resend = round_trip + 1us * spare
+  var rig =
+    Rig(Map.of(ids, id => (id, dark.levels)), 0, Timing { prepare: wait, confirm: wait, resend })
+
+  for level in [Level(9), 200] {
+    (report, _) = timed(() => rig.run(Map.of(ids, id => (id, Map.of_pairs([(0, level)])))))
+    expect report.outcomes.values() == List.filled(count, Outcome.committed)
+  }
+
+  // Nothing was lost, so nothing had to be repeated.
+  expect Link.send.calls.size == 4 * count
+}
+
 test "a pack that missed a commit rolls back to the same look as the others" {
   var rig = rig_with(Pack { ..dark, deaf_to: [:commit] })
   _ = rig.run(set_all(0, 100))
