@@ -16,6 +16,7 @@
 ## Other rules
 - All the packs of a batch have the same deadline, which counts from the start of the round. A reply that's read at the deadline or later is late, and so is one that's read after a cancel.
 - A message is repeated to a pack that hasn't answered it until the round's deadline, and never after that.
+- A repeat that's due is held back while replies are waiting to be read: until the link has been quiet for 100 microseconds, or two replies have been read for each message that was last sent.
 - A pack can't refuse a prepare, except by staying silent.
 - A batch involves only the packs that its cue names, so a dead pack doesn't hold up cues that leave it out.
 - An empty cue is committed. It uses up a batch number, as an aborted one does, while a refused cue sends nothing and uses none.

@@ -175,6 +175,19 @@ test "healthy packs confirm every cue, however many there are and however slowly
   expect Link.send.calls.size == 4 * count
 }
 
+test "a backlog of stray replies is worked off, even if a repeat is always due" {
+  var rig = Rig(rig_with(dark).look(), 4, Timing { ..timing, resend: 1us })
+  Theater.set_read_time(1ms)
+
+  // The link's guard drops a reply from pack 99, which isn't in the rig.
+  stray = Reply { pack: each(3, 99), batch: 4, step: :commit }
+  for _ in 0..200 { Theater.inject(stray, 0ms) }
+
+  reports = List.filled_by(4, _ => timed(() => rig.run(set_all(0, 9))).0)
+  expect reports[0].decision is :aborted(_)
+  expect reports[3].outcomes.values() == [:committed, :committed, :committed]
+}
+
 test "a pack that missed a commit rolls back to the same look as the others" {
   var rig = rig_with(Pack { ..dark, deaf_to: [:commit] })
   _ = rig.run(set_all(0, 100))

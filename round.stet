@@ -11,14 +11,25 @@ pub data Timing {
   prepare: Wait,
   // How long each pack has to confirm a commit or a rollback.
   confirm: Wait,
-  // How often a message is repeated to a pack that hasn't answered it.
+  // How often a message is repeated to a pack that hasn't answered it. Replies that are waiting are
+  // read first.
   resend: Wait,
 }
 
 pub data Round { batch: BatchNumber, step: Step, look: Look }
 
-// How one wait for a reply ended. `elapsed` counts from the start of the round.
-pub data Heard { reply: Reply?, elapsed: Duration, is_canceled: Bool }
+// How one wait for a reply ended. `elapsed` counts from the start of the round. `is_quiet` means
+// that nothing came at all, not even a reply that the link's guard dropped.
+pub data Heard { reply: Reply?, is_quiet: Bool, elapsed: Duration, is_canceled: Bool }
+
+// The shortest wait before a repeat. A wait of no time wouldn't ask the link at all, and this is
+// long enough for it to hand over a reply that it already has.
+const glance = 100us
+
+// A repeat that's due is held back until the link goes quiet, since the answer may be among the
+// replies that are waiting. So that a flood of strays can't hold it back for good, it goes anyway
+// after this many reads for each message that was last sent. With one, a backlog wouldn't shrink.
+const reads_per_message = 2
 
 // The pack's word on this step was read less than `limit` into that step's round, and before any
 // cancel.
@@ -87,17 +98,21 @@ pub fn Round.run(self, known_packs: [PackId], timing: Timing) -> Set<PackId> {
   var silent = Set.of(@look.keys())
   as_cleanup(() => @send_to(silent))
   var resend_after = Clock.monotonic() - started + timing.resend
+  var reads_left = reads_per_message * silent.size
 
   while not silent.is_empty() {
-    heard = @listen(known_packs, started, min(resend_after, limit))
+    until = max(resend_after, Clock.monotonic() - started + glance)
+    heard = @listen(known_packs, started, min(until, limit))
 
     // This comes before the reply is looked at, so that a late one never counts.
     if heard.elapsed >= limit or heard.is_canceled { break }
 
     if heard.reply is some(reply) and @is_confirmed_by(reply) { silent.swap_remove(reply.pack) }
-    if heard.elapsed >= resend_after {
+    if reads_left > 0 { reads_left -= 1 }
+    if heard.elapsed >= resend_after and (heard.is_quiet or reads_left == 0) {
       @send_to(silent)
       resend_after = Clock.monotonic() - started + timing.resend
+      reads_left = reads_per_message * silent.size
     }
   }
 
@@ -120,6 +135,7 @@ fn Round.listen(self, known_packs: [PackId], started: MonotonicTime, until: Dura
   received = tasks.limit_waits(time_left, () => Link.receive(known_packs, @batch))
   Heard {
     reply: if received is :ok(reply) { reply } else { none },
+    is_quiet: received is :timed_out | :canceled,
     elapsed: Clock.monotonic() - started,
     is_canceled: is_canceled(),
   }

@@ -59,3 +59,10 @@ test "a stream of old replies doesn't put off the deadline" {
   for ms in 0..200 { Theater.inject(strays[0], 1ms * ms) }
   expect run_with(Pack { levels: [0], is_mute: true }) == ([2], 50ms)
 }
+
+test "a flood of old replies that never lets up doesn't stop the repeats" {
+  Theater.set_read_time(1ms)
+  for _ in 0..200 { Theater.inject(strays[0], 0ms) }
+  expect run_with(Pack { levels: [0], is_mute: true }) == ([1, 2], 50ms)
+  expect sent_to(1) == 3 and sent_to(2) == 3
+}

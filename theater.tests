@@ -163,13 +163,16 @@ pub FakeLink is Link {
     Theater.post(message)
   }
 
-  fn receive(self, _known_packs: [PackId], _newest_batch: BatchNumber) -> Link.receive {
+  fn receive(self, known_packs: [PackId], newest_batch: BatchNumber) -> Link.receive {
     if Theater.is_breaking() { panic("the link broke") }
     loop {
       if Theater.next_reply() is some(reply) {
         time = Theater.read_time()
         if time > 0s { as_cleanup(() => idle_for(time)) }
-        return :ok(reply)
+
+        // The guard does this to a console's reply, but would stop a fake that broke it.
+        is_valid = known_packs.has(reply.pack) and 1 <= reply.batch <= newest_batch
+        return if is_valid { :ok(reply) } else { :malformed }
       }
 
       if not tick() { return :canceled }

@@ -158,6 +158,18 @@ fn the_largest_rig_commits_a_cue_for_all_of_its_packs() {
 }
 
 #[test]
+fn a_quiet_link_gets_its_messages_repeated() {
+    let wait = Micros::from_millis(500);
+    let timing = Timing { prepare: wait, confirm: LONG, resend: Micros::from_millis(10) };
+    let mut rig = Rig::new(&look(&[1], OLD), 0, &timing).unwrap();
+    let wires = Wires { unanswered: Some(Step::Prepare), ..Wires::default() };
+    block_on(rig.run(&cue(&[1]), &wires)).unwrap();
+    let sent = wires.sent.lock().unwrap();
+    let prepares = sent.iter().filter(|message| message.step == Step::Prepare).count();
+    assert!((2..=50).contains(&prepares), "{prepares} prepares");
+}
+
+#[test]
 fn the_shortest_resend_does_not_drown_the_answers_of_healthy_packs() {
     let packs: Vec<u16> = (0..1000).collect();
     let wait = Micros::from_secs(2);
