@@ -6,6 +6,7 @@ use std::future::{poll_fn, Future};
 use std::net::{SocketAddr, UdpSocket};
 use std::pin::pin;
 use std::task::Poll;
+use std::thread;
 use std::time::{Duration, Instant};
 use stet_dimmer::stet::{self, block_on, BoxError, Micros};
 use stet_dimmer::{Decision, Link, Message, Outcome, Refusal, Reply, Rig, Step, Timing};
@@ -52,7 +53,7 @@ fn wait_until(condition: impl Fn() -> bool) {
     let start = Instant::now();
     while !condition() {
         assert!(start.elapsed() < Duration::from_secs(10), "it never happened");
-        std::thread::sleep(Duration::from_millis(1));
+        thread::sleep(Duration::from_millis(1));
     }
 }
 
@@ -82,6 +83,32 @@ fn stray_datagrams_neither_end_the_call_nor_speak_for_a_mute_pack() {
     assert_eq!(report.decision, Decision::Aborted { missed: BTreeSet::from([2]) });
     let outcomes: Vec<_> = report.outcomes.into_values().collect();
     assert_eq!(outcomes, [Outcome::RolledBack, Outcome::RolledBack, Outcome::Uncertain]);
+    assert!(theater.packs.values().all(|pack| pack.levels() == all_at(0)));
+}
+
+#[test]
+fn a_stranger_cannot_confirm_the_rollback_of_a_mute_pack() {
+    let (theater, mut rig) = start(2);
+    theater.packs[&1].set_mute(true);
+    let stranger = UdpSocket::bind("127.0.0.1:0").unwrap();
+    let report = thread::scope(|scope| {
+        scope.spawn(|| {
+            wait_until(|| theater.packs[&1].has_finished(LAST_BATCH + 1));
+            let reply = Reply { pack: 1, batch: LAST_BATCH + 1, step: Step::RollBack };
+            stranger.send_to(&wire::encode_reply(reply), theater.console).unwrap();
+        });
+        block_on(rig.run(&theater.cue(9), &theater.link)).unwrap()
+    });
+    assert_eq!(report.outcomes[&1], Outcome::Uncertain);
+}
+
+#[test]
+fn a_pack_does_not_answer_for_one_that_was_given_its_address() {
+    let (theater, mut rig) = start(2);
+    let addresses = [0, 1].map(|id| (id, theater.packs[&0].address)).into();
+    let link = UdpLink::new(UdpSocket::bind("127.0.0.1:0").unwrap(), addresses).unwrap();
+    let report = block_on(rig.run(&theater.cue(9), &link)).unwrap();
+    assert_eq!(report.outcomes, [(0, Outcome::RolledBack), (1, Outcome::Uncertain)].into());
     assert!(theater.packs.values().all(|pack| pack.levels() == all_at(0)));
 }
 
