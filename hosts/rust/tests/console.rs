@@ -9,7 +9,7 @@ use std::task::Poll;
 use std::thread;
 use std::time::{Duration, Instant};
 use stet_dimmer::stet::{self, block_on, BoxError, Micros};
-use stet_dimmer::{Decision, Link, Message, Outcome, Refusal, Reply, Rig, Step, Timing};
+use stet_dimmer::{Decision, Link, Message, Outcome, Refusal, Reply, Report, Rig, Step, Timing};
 
 /// Long enough that a healthy pack is never late, even on a busy machine.
 const TIMING: Timing = Timing {
@@ -110,6 +110,58 @@ fn a_pack_does_not_answer_for_one_that_was_given_its_address() {
     let report = block_on(rig.run(&theater.cue(9), &link)).unwrap();
     assert_eq!(report.outcomes, [(0, Outcome::RolledBack), (1, Outcome::Uncertain)].into());
     assert!(theater.packs.values().all(|pack| pack.levels() == all_at(0)));
+}
+
+/// Runs a cue with pack `id` listed at the address of pack `wiring[id]`. All the while, another
+/// device confirms every step for every pack. It may be listed too, as a pack outside the cue.
+fn run_miswired(wiring: [u16; 3], is_impostor_listed: bool) -> (Theater, Report) {
+    let (theater, mut rig) = start(3);
+    let impostor = UdpSocket::bind("127.0.0.1:0").unwrap();
+    let mut addresses: BTreeMap<_, _> =
+        (0..).zip(wiring).map(|(id, other)| (id, theater.packs[&other].address)).collect();
+    if is_impostor_listed {
+        addresses.insert(3, impostor.local_addr().unwrap());
+    }
+    let socket = UdpSocket::bind("127.0.0.1:0").unwrap();
+    let console = socket.local_addr().unwrap();
+    let link = UdpLink::new(socket, addresses).unwrap();
+
+    let report = thread::scope(|scope| {
+        let call = scope.spawn(|| block_on(rig.run(&theater.cue(9), &link)).unwrap());
+        while !call.is_finished() {
+            for step in [Step::Prepare, Step::Commit, Step::RollBack] {
+                for pack in 0..3 {
+                    let reply = Reply { pack, batch: LAST_BATCH + 1, step };
+                    impostor.send_to(&wire::encode_reply(reply), console).unwrap();
+                }
+            }
+            thread::sleep(Duration::from_millis(50));
+        }
+        call.join().unwrap()
+    });
+    (theater, report)
+}
+
+#[test]
+fn however_packs_are_wired_an_outcome_is_the_word_of_that_very_pack() {
+    let check = |wiring: [u16; 3], is_impostor_listed| {
+        let (theater, report) = run_miswired(wiring, is_impostor_listed);
+        let (confirmed, level) =
+            if wiring == [0, 1, 2] { (Outcome::Committed, 9) } else { (Outcome::RolledBack, 0) };
+        for (id, other) in (0..).zip(wiring) {
+            let outcome = if id == other { confirmed } else { Outcome::Uncertain };
+            assert_eq!(report.outcomes[&id], outcome, "pack {id} of {wiring:?}");
+            assert_eq!(theater.packs[&id].levels(), all_at(level), "pack {id} of {wiring:?}");
+        }
+    };
+    // Nearly every case waits out both deadlines, so they run side by side.
+    thread::scope(|scope| {
+        for case in 0..27 {
+            for is_impostor_listed in [false, true] {
+                scope.spawn(move || check([case / 9, case / 3 % 3, case % 3], is_impostor_listed));
+            }
+        }
+    });
 }
 
 /// Always has this reply ready, so the library never gets to wait.
