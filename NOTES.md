@@ -5,6 +5,7 @@
 - **What is a pack that missed its prepare deadline, but then confirmed the rollback?** It has answered, and shows the old levels, so it's reported as rolled back. The report also names it as having missed the deadline.
 - **What if a pack misses the commit?** The others already show the new levels, so the batch stays committed, and that pack is uncertain.
 - **What are the "old" levels of a pack that was uncertain in an earlier batch?** Its own idea of them may be wrong. So they're the levels of the last committed batch, which the library keeps and sends with the rollback.
+- **Is the packs' network trusted?** The sample console takes a reply only from its pack's address. That stops a mistake, but not someone who forges an address, which would need a key in each pack.
 
 ## What must always hold
 1. When a batch ends, no pack that confirmed an outcome shows new levels while another shows old ones.

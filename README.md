@@ -10,7 +10,7 @@ Build the crate, and run the demo, in which one of three simulated packs stops a
     cargo run --manifest-path hosts/rust/Cargo.toml
 
 ## Use it
-Add `stet_dimmer = { path = "dist/rust" }` to your dependencies, and implement its `Link` trait, which sends a message and receives a reply. hosts/rust/src/link.rs does that over UDP.
+Add `stet_dimmer = { path = "dist/rust" }` to your dependencies, and implement its `Link` trait, which sends a message and receives a reply. The library takes a reply as the word of the pack that it names, so your `Link` has to drop one that came from anywhere else. hosts/rust/src/link.rs does that over UDP, by the sender's address.
 
 ```rust
 use std::{collections::BTreeMap, error::Error};
@@ -42,7 +42,7 @@ async fn lights_up(link: &impl Link, last_batch: u64) -> Result<(), Box<dyn Erro
 
 ## What a pack has to do
 Every message has all of the pack's levels. `State::obey` in hosts/rust/src/pack.rs follows these rules.
-1. Ignore a message about a batch that's older than the newest it has heard of, and a prepare for a batch that it has already committed or rolled back.
+1. Ignore a message for another pack, one about a batch that's older than the newest it has heard of, and a prepare for a batch that it has already committed or rolled back.
 2. On a commit or a rollback, show the message's levels, even if it never got the prepare. On a prepare, it may show them early.
 3. Then reply with the same pack, batch and step, even to a repeat.
 
@@ -74,4 +74,4 @@ The proofs stop at the `Link`, so "sent" means handed to it. They take the clock
 - That waiting replies are read before a message is repeated, so that healthy packs confirm even on a link that's slow to read, and that a flood of stray replies doesn't stop the repeats.
 - What the packs really show, which depends on their following the rules above. Simulated shows check all-or-none at every step, with slow and silent packs, cancels, and lost, repeated and reordered packets.
 - That the rollback gets out when the future is dropped, and that the last messages get out after an error or a panic in your `Link`. The tests break each call of the `Link` in turn, with low and high batch numbers.
-- The Rust console in hosts/rust/, with up to 96 packs of 512 channels over UDP, and the crate with 65,536 packs in memory.
+- The Rust console in hosts/rust/, with up to 96 packs of 512 channels over UDP, and the crate with 65,536 packs in memory. The tests include wrong addresses, and a device that answers in other packs' names.

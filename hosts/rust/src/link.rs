@@ -22,14 +22,20 @@ pub struct UdpLink {
 }
 
 impl UdpLink {
+    /// Each pack has to reply from the address that it's listed at.
     pub fn new(socket: UdpSocket, addresses: BTreeMap<u16, SocketAddr>) -> io::Result<Self> {
         let inbox = Arc::new(Mutex::new(Inbox::default()));
         let (owner, shared) = (Arc::downgrade(&inbox), Arc::downgrade(&inbox));
         let is_wanted = move || owner.strong_count() > 0;
-        wire::listen(&socket, is_wanted, move |_, bytes, _| {
+        let senders = addresses.clone();
+        wire::listen(&socket, is_wanted, move |_, bytes, sender| {
             let (Some(reply), Some(inbox)) = (wire::decode_reply(bytes), shared.upgrade()) else {
                 return;
             };
+            // The library takes a reply as the word of the pack that it names.
+            if !senders.get(&reply.pack).is_some_and(|&address| is_same(address, sender)) {
+                return;
+            }
             let mut inbox = inbox.lock().unwrap();
             inbox.replies.push_back(reply);
             if let Some(waker) = inbox.waker.take() {
@@ -38,6 +44,11 @@ impl UdpLink {
         })?;
         Ok(Self { socket, addresses, inbox })
     }
+}
+
+/// A socket that speaks both IPv4 and IPv6 gives an IPv4 sender's address in IPv6's form.
+fn is_same(a: SocketAddr, b: SocketAddr) -> bool {
+    a.ip().to_canonical() == b.ip().to_canonical() && a.port() == b.port()
 }
 
 impl Link for UdpLink {

@@ -8,7 +8,7 @@ use stet_dimmer::{Rig, Timing};
 fn main() -> Result<(), Box<dyn Error>> {
     let mut packs = BTreeMap::new();
     for id in 1..=3 {
-        packs.insert(id, Pack::start(vec![0, 0], id == 1)?);
+        packs.insert(id, Pack::start(id, vec![0, 0], id == 1)?);
     }
     let addresses = packs.iter().map(|(&id, pack)| (id, pack.address)).collect();
     let link = UdpLink::new(UdpSocket::bind("127.0.0.1:0")?, addresses)?;

@@ -8,6 +8,7 @@ use stet_dimmer::{Message, Step};
 
 #[derive(Default)]
 struct State {
+    id: u16,
     levels: Vec<u8>,
     is_eager: bool,
     is_mute: bool,
@@ -16,10 +17,10 @@ struct State {
 }
 
 impl State {
-    /// Returns false for a message that has been overtaken, which gets no reply.
+    /// Returns false for a message that's for another pack or has been overtaken. It gets no reply.
     fn obey(&mut self, message: &Message) -> bool {
         let is_final = message.step != Step::Prepare;
-        if (message.batch, is_final) < self.progress {
+        if message.pack != self.id || (message.batch, is_final) < self.progress {
             return false;
         }
         self.progress = (message.batch, is_final);
@@ -37,9 +38,9 @@ pub struct Pack {
 
 impl Pack {
     /// An eager pack shows new levels as soon as it has prepared them.
-    pub fn start(levels: Vec<u8>, is_eager: bool) -> io::Result<Self> {
+    pub fn start(id: u16, levels: Vec<u8>, is_eager: bool) -> io::Result<Self> {
         let socket = UdpSocket::bind("127.0.0.1:0")?;
-        let state = Arc::new(Mutex::new(State { levels, is_eager, ..State::default() }));
+        let state = Arc::new(Mutex::new(State { id, levels, is_eager, ..State::default() }));
         let (owner, shared) = (Arc::downgrade(&state), Arc::downgrade(&state));
         let is_wanted = move || owner.strong_count() > 0;
         wire::listen(&socket, is_wanted, move |socket, bytes, console| {
@@ -91,8 +92,8 @@ mod tests {
             (8, RollBack, 1, false, [90, 90]),
             (10, Prepare, 100, true, [100, 90]),
         ];
-        let mut packs =
-            [true, false].map(|is_eager| State { levels: vec![0], is_eager, ..State::default() });
+        let dark = |is_eager| State { id: 1, levels: vec![0], is_eager, ..State::default() };
+        let mut packs = [true, false].map(dark);
         for (batch, step, level, is_answered, shown) in script {
             let message = Message { pack: 1, batch, step, levels: vec![level] };
             for (pack, shown) in packs.iter_mut().zip(shown) {

@@ -29,7 +29,7 @@ struct Theater {
 /// Starts some dark packs, of which the even ones are eager.
 fn start(count: u16) -> (Theater, Rig) {
     let packs: BTreeMap<_, _> =
-        (0..count).map(|id| (id, Pack::start(all_at(0), id % 2 == 0).unwrap())).collect();
+        (0..count).map(|id| (id, Pack::start(id, all_at(0), id % 2 == 0).unwrap())).collect();
     let look = packs.keys().map(|&id| (id, all_at(0))).collect();
     let addresses = packs.iter().map(|(&id, pack)| (id, pack.address)).collect();
     let socket = UdpSocket::bind("127.0.0.1:0").unwrap();
