@@ -6,6 +6,8 @@
 - **What if a pack misses the commit?** The others already show the new levels, so the batch stays committed, and that pack is uncertain.
 - **What are the "old" levels of a pack that was uncertain in an earlier batch?** Its own idea of them may be wrong. So they're the levels of the last committed batch, which the library keeps and sends with the rollback.
 - **Is the packs' network trusted?** The sample console takes a reply only from its pack's address. That stops a mistake, but not someone who forges an address, which would need a key in each pack.
+- **Is one last message enough when a call is dropped, or the `Link` breaks?** Nothing can wait then, so each pack is sent the ending once, and there's no report. If that packet is lost, the pack differs from the rest until a cue names it. The alternative for a drop is a way to stop a cue that still waits for the rollback to be confirmed.
+- **Who keeps batch numbers increasing from one rig to the next?** The console does, by saving the number, since the library stores nothing. If it reuses one, old replies can pass for new ones, and if it goes further back, the packs ignore its cues. The alternative is to ask the packs for their numbers when a rig starts.
 
 ## What must always hold
 1. When a batch ends, no pack that confirmed an outcome shows new levels while another shows old ones.

@@ -36,9 +36,10 @@ async fn lights_up(link: &impl Link, last_batch: u64) -> Result<(), Box<dyn Erro
 
 - **An uncertain pack** comes back in line with the next batch that it confirms. To send one just for that, name the pack in a cue with no channels.
 - **Keep `resend` longer than a round trip.** A shorter one sends repeats to packs whose answers are still on the way, and both the packs and your `Link` then have to work through those.
+- **Keep polling the future.** An answer counts from when it's read, so a console that stalls past the prepare deadline aborts the cue. The library drops `receive`'s future whenever it stops waiting, which shouldn't lose a reply.
 - **Across a restart,** batch numbers keep increasing only if you give `Rig::new` a `last_batch` at least as high as any that was used. Save `rig.last_batch()? + 1` before each cue. The first number is `last_batch + 1`, so pass 0 for new packs.
-- **Dropping the future** aborts a batch that's still preparing, and sends the rollback once. A commit that has begun stands. The rig stays usable, and `rig.look()` has the levels that now apply.
-- **An error or a panic in your `Link`** does the same to the batch, but closes the rig, and you don't learn how the batch ended. Make a new rig with the levels that you want, and run a cue that names every pack. To avoid that, treat a message that can't be sent as lost, and return `Ok`.
+- **Dropping the future** aborts a batch that's still preparing, and sends the rollback once. A commit that has begun stands. The rig stays usable, and `rig.look()` has the levels that now apply. Nothing is confirmed or repeated after a drop, so treat all of the cue's packs as uncertain.
+- **An error or a panic in your `Link`** does the same to the batch, but closes the rig, and you don't learn how the batch ended. Make a new rig with the levels that you want and the number that you saved before the cue, and run a cue that names every pack. With a lower number, the broken batch's replies could pass for answers to the new one. To avoid all that, treat a message that can't be sent as lost, and return `Ok`.
 
 ## What a pack has to do
 Every message has all of the pack's levels. `State::obey` in hosts/rust/src/pack.rs follows these rules.
@@ -63,7 +64,7 @@ An answer is *in time* if the library reads it before its round's deadline, and 
 
 The compiler also checks that every staged batch is committed or aborted.
 
-The proofs stop at the `Link`, so "sent" means handed to it. They take the clock and the cancel as Stet's runtime reports them, and they don't show that a call ends.
+The proofs stop at the `Link`, so "sent" means handed to it. They take the clock as Stet's runtime reports it, and they don't show that a call ends.
 
 ## What's checked at run time
 - Each reply has to name a pack of the rig, and a batch from 1 to the current one. It's proved that no other reply gets past this check. That the call then carries on without it is only tested.
@@ -72,6 +73,7 @@ The proofs stop at the `Link`, so "sent" means handed to it. They take the clock
 ## What's only tested
 - How long each wait lasts, and so that a reply which arrives in time is read in time, and that a round ends at its deadline. Also that messages are repeated at the `resend` interval, so that a cue gets over lost packets. Whole cues are compared with a model, on generated timings and losses.
 - That waiting replies are read before a message is repeated, so that healthy packs confirm even on a link that's slow to read, and that a flood of stray replies doesn't stop the repeats.
+- That a call counts as canceled just when it has been. From Rust, you cancel one by dropping its future.
 - What the packs really show, which depends on their following the rules above. Simulated shows check all-or-none at every step, with slow and silent packs, cancels, and lost, repeated and reordered packets.
 - That the rollback gets out when the future is dropped, and that the last messages get out after an error or a panic in your `Link`. The tests break each call of the `Link` in turn, with low and high batch numbers.
 - The Rust console in hosts/rust/, with up to 96 packs of 512 channels over UDP, and the crate with 65,536 packs in memory. The tests include wrong addresses, and a device that answers in other packs' names.
