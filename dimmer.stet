@@ -13,14 +13,14 @@ claim never uses round.send except [Rig.run]
 claim never uses Link.receive except [round.Round.listen]
 
 // A theater's packs, with the levels that they should be showing.
-pub type Rig { look: Look, last_batch: BatchNumber, timing: Timing }
+pub type Rig { look: Look, last_batch: BatchNumber, timing: Timing, in_doubt: Set<PackId> = Set() }
   claim every method { @last_batch >= old @last_batch and @timing == old @timing }
 
 // `look` has every pack, with the levels to go back to if its first batch is aborted. `last_batch`
 // is at least the highest batch number that the packs may have heard, or 0 if they've heard none.
 export fn Rig.new(take look: Look, last_batch: BatchNumber, timing: Timing) -> Rig {
   claim identical(result.look(), look) and result.last_batch() == last_batch
-  claim result.timing == timing
+  claim result.timing == timing and result.in_doubt().is_empty()
 
   Rig { look, last_batch, timing }
 }
@@ -30,6 +30,10 @@ export fn Rig.look(self) -> Look { @look }
 
 // The number of the latest batch, whether it was committed or aborted. The next is one higher.
 export fn Rig.last_batch(self) -> BatchNumber { @last_batch }
+
+// The packs whose latest outcome is uncertain, even if that call was dropped before it could
+// report.
+export fn Rig.in_doubt(self) -> Set<PackId> { @in_doubt }
 
 // Runs a cue as one batch, which is committed if every pack that it names prepares in time, and is
 // otherwise aborted. Channels that it leaves out keep their levels, so naming a pack with no
@@ -72,6 +76,18 @@ export fn Rig.run(edit self, cue: Cue) waits -> Report fails Refusal {
   claim if succeeds {
     every _, outcome in result.outcomes {
       outcome is :uncertain or (outcome is :committed) == (result.decision is :committed)
+    }
+  }
+
+  // A pack is in doubt while its latest outcome is uncertain.
+  claim if succeeds {
+    every pack: PackId {
+      @in_doubt.has(pack)
+        == if result.outcomes.get(pack) is some(outcome) {
+          outcome is :uncertain
+        } else {
+          (old @in_doubt).has(pack)
+        }
     }
   }
 
@@ -192,13 +208,22 @@ export fn Rig.run(edit self, cue: Cue) waits -> Report fails Refusal {
 
   known_packs = @look.keys()
   staged = batch.stage(@last_batch, change, known_packs, @timing)
-  if not staged.missed.is_empty() { return staged.abort(known_packs, @timing) }
+  report = if staged.missed.is_empty() {
+    prove every pack, _ in cue {
+      has_confirmed(pack, @last_batch, :prepare)
+        and has_confirmed_within(pack, @last_batch, :prepare, @timing.prepare)
+    }
 
-  prove every pack, _ in cue {
-    has_confirmed(pack, @last_batch, :prepare)
-      and has_confirmed_within(pack, @last_batch, :prepare, @timing.prepare)
+    for pack, levels in staged.change.new_look { @look[pack] = levels }
+    staged.commit(known_packs, @timing)
+  } else {
+    staged.abort(known_packs, @timing)
   }
 
-  for pack, levels in staged.change.new_look { @look[pack] = levels }
-  staged.commit(known_packs, @timing)
+  // A dropped call gets here too, since a cancel only ends its waits.
+  for pack, outcome in report.outcomes {
+    if outcome is :uncertain { @in_doubt.add(pack) } else { @in_doubt.swap_remove(pack) }
+  }
+
+  report
 }
