@@ -2,7 +2,7 @@
 
 import ./last_words { LastWords }
 import ./link { BatchNumber }
-import ./look { Change, PackId }
+import ./look { Change, Look, PackId }
 import ./round { Round, Timing }
 
 // `missed` has the packs that didn't acknowledge their prepare message in time.
@@ -12,8 +12,15 @@ pub type Decision = committed | aborted(missed: Set<PackId>)
 // pack didn't confirm either, and may show anything that it was ever sent.
 pub type Outcome = committed | rolled_back | uncertain
 
-// How a batch ended. `outcomes` has each pack that the cue named.
-pub data Report { batch: BatchNumber, decision: Decision, outcomes: Map<PackId, Outcome> }
+// How a batch ended.
+pub data Report {
+  batch: BatchNumber,
+  decision: Decision,
+  // Each pack that the cue named.
+  outcomes: Map<PackId, Outcome>,
+  // The cue's packs that were aside. They were sent nothing, and are uncertain.
+  skipped: Set<PackId> = Set(),
+}
 
 // A batch whose prepare round is over. Some packs may show its levels already, so it has to be
 // either committed or aborted.
@@ -41,15 +48,24 @@ pub fn Staged.commit(take self, known_packs: [PackId], timing: Timing) -> Report
   Staged { number, change, .. } = take self
   ending = Round { batch: number, step: :commit, look: change.new_look }
   outcomes = finish(ending, :committed, known_packs, timing)
-  Report { batch: number, decision: :committed, outcomes }
+  Report { batch: number, decision: :committed, outcomes }.with_skipped(change.skipped)
 }
 
-// Every pack is told, since one that didn't answer may still have applied its levels.
+// Every pack in service is told, since one that didn't answer may still have applied its levels.
 pub fn Staged.abort(take self, known_packs: [PackId], timing: Timing) -> Report {
   Staged { number, change, missed } = take self
   ending = Round { batch: number, step: :roll_back, look: change.old_look }
   outcomes = finish(ending, :rolled_back, known_packs, timing)
-  Report { batch: number, decision: :aborted(missed), outcomes }
+  Report { batch: number, decision: :aborted(missed), outcomes }.with_skipped(change.skipped)
+}
+
+fn Report.with_skipped(take self, skipped: Look) -> Report {
+  for pack, _ in skipped {
+    @outcomes[pack] = :uncertain
+    @skipped.add(pack)
+  }
+
+  self
 }
 
 // Runs a batch's last round. A pack that answers it has the outcome `confirmed`.

@@ -36,6 +36,12 @@ fn drop_after(time: Duration, edit rig: Rig, cue: Cue) {
   _ = timed(() => tasks.limit_waits(time, () => rig.run(cue)))
 }
 
+// The messages of one batch, in the order that they were sent.
+fn sent_in(batch: BatchNumber) -> List<(PackId, Step)> {
+  messages = Link.send.calls.map(call => call.args.message)
+  messages.filter(message => message.batch == batch).map(message => (message.pack, message.step))
+}
+
 test "a pack is in doubt from an uncertain outcome until it next confirms one" {
   var rig = new_rig()
   expect rig.in_doubt().is_empty()
@@ -61,4 +67,74 @@ test "a dropped cue leaves in doubt the packs that it names and that hadn't conf
   deafen(3, deaf_to)
   drop_after(time, edit rig, set([2, 3], 0, 200))
   expect rig.in_doubt() == Set.of(doubted)
+}
+
+// Leaves the rig after batch 3, with pack 3 dead and aside.
+fn black_out_past_a_dead_pack() -> Rig {
+  var rig = new_rig()
+  expect play(edit rig, set(ids, 0, 200)).decision == :committed
+
+  kill(3)
+  blocked = play(edit rig, set(ids, 0, 0))
+  expect blocked.batch == 2 and blocked.decision == :aborted(Set.of([3]))
+  expect blocked.outcomes.get(3) == Outcome.uncertain
+  expect rig.in_doubt() == Set.of([3]) and rig.aside().is_empty()
+
+  rig.set_aside(Set.of([3]))
+  (report, time) = timed(() => rig.run(set(ids, 0, 0)))
+  expect report == Report {
+    batch: 3,
+    decision: :committed,
+    outcomes: Map.of_pairs([(1, :committed), (2, :committed), (3, :uncertain)]),
+    skipped: Set.of([3]),
+  }
+
+  expect sent_in(3) == [(1, :prepare), (2, :prepare), (1, :commit), (2, :commit)] and time == 4ms
+  expect rig.look().values() == [[0, 0], [0, 0], [0, 0]]
+  rig
+}
+
+test "a blackout gets past a dead pack once that's set aside" { _ = black_out_past_a_dead_pack() }
+
+// Goes on to batch 5, by which pack 2 is dead too.
+fn change_a_pack_that_is_aside() -> Rig {
+  var rig = black_out_past_a_dead_pack()
+  (alone, time) = timed(() => rig.run(set([3], 1, 90)))
+  expect alone.batch == 4 and alone.decision == :committed and sent_in(4).is_empty() and time == 0s
+
+  kill(2)
+  expect play(edit rig, set(ids, 1, 10)) == Report {
+    batch: 5,
+    decision: :aborted(Set.of([2])),
+    outcomes: Map.of_pairs([(1, :rolled_back), (2, :uncertain), (3, :uncertain)]),
+    skipped: Set.of([3]),
+  }
+
+  expect sent_in(5).all(((pack, _)) => pack != 3)
+  expect rig.in_doubt() == Set.of([2, 3]) and rig.look().values() == [[0, 0], [0, 0], [0, 90]]
+  rig
+}
+
+test "the rig keeps a skipped pack's levels from a committed cue, and not from an aborted one" {
+  _ = change_a_pack_that_is_aside()
+}
+
+test "setting a pack aside, even twice, sends nothing, uses no number and raises no doubt" {
+  var rig = new_rig()
+  for _ in 0..2 { rig.set_aside(Set.of([3])) }
+  expect rig.aside() == Set.of([3]) and rig.in_doubt().is_empty()
+  expect rig.last_batch() == 0 and Link.send never called
+
+  // Only a cue that names it skips it.
+  expect play(edit rig, set([1, 2], 0, 9)).skipped.is_empty() and rig.in_doubt().is_empty()
+}
+
+test "a call that names an unknown pack or channel is refused whole" {
+  var rig = new_rig()
+  expect rig.set_aside(Set.of([2, 9])) fails :unknown_pack(9)
+  expect rig.aside().is_empty()
+
+  rig.set_aside(Set.of([3]))
+  expect rig.run(set([3], 2, 1)) fails :unknown_channel(3, 2)
+  expect Link.send never called and rig.in_doubt().is_empty() and rig.last_batch() == 0
 }

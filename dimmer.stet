@@ -2,10 +2,10 @@
 
 must not panic
 
-import ./batch { Report }
+import ./batch { Outcome, Report }
 import ./last_words { LastWords }
 import ./link { BatchNumber, Link, Step, has_confirmed, was_sent }
-import ./look { Cue, Look, PackId, Refusal }
+import ./look { Cue, Look, PackId, Refusal, takes_part }
 import ./round { Timing, has_confirmed_within, has_waited_out }
 
 claim never uses Link.send except [round.send, last_words.say]
@@ -13,14 +13,20 @@ claim never uses round.send except [Rig.run]
 claim never uses Link.receive except [round.Round.listen]
 
 // A theater's packs, with the levels that they should be showing.
-pub type Rig { look: Look, last_batch: BatchNumber, timing: Timing, in_doubt: Set<PackId> = Set() }
+pub type Rig {
+  look: Look,
+  last_batch: BatchNumber,
+  timing: Timing,
+  aside: Set<PackId> = Set(),
+  in_doubt: Set<PackId> = Set(),
+}
   claim every method { @last_batch >= old @last_batch and @timing == old @timing }
 
 // `look` has every pack, with the levels to go back to if its first batch is aborted. `last_batch`
 // is at least the highest batch number that the packs may have heard, or 0 if they've heard none.
 export fn Rig.new(take look: Look, last_batch: BatchNumber, timing: Timing) -> Rig {
   claim identical(result.look(), look) and result.last_batch() == last_batch
-  claim result.timing == timing and result.in_doubt().is_empty()
+  claim result.timing == timing and result.aside().is_empty() and result.in_doubt().is_empty()
 
   Rig { look, last_batch, timing }
 }
@@ -31,13 +37,36 @@ export fn Rig.look(self) -> Look { @look }
 // The number of the latest batch, whether it was committed or aborted. The next is one higher.
 export fn Rig.last_batch(self) -> BatchNumber { @last_batch }
 
+// The packs that cues skip. The others are in service.
+export fn Rig.aside(self) -> Set<PackId> { @aside }
+
 // The packs whose latest outcome is uncertain, even if that call was dropped before it could
 // report.
 export fn Rig.in_doubt(self) -> Set<PackId> { @in_doubt }
 
-// Runs a cue as one batch, which is committed if every pack that it names prepares in time, and is
-// otherwise aborted. Channels that it leaves out keep their levels, so naming a pack with no
-// channels brings an uncertain pack back in line.
+// Takes packs out of service, so that cues neither send to them nor wait for them.
+export fn Rig.set_aside(edit self, packs: Set<PackId>) fails Refusal {
+  claim succeeds == every pack in packs { (old @look).has(pack) }
+  claim if fails { identical(self, old self) }
+  claim if fails Refusal.unknown_pack(pack) { packs.has(pack) and not @look.has(pack) }
+  claim not fails Refusal.unknown_channel(_, _) and not fails Refusal.out_of_batch_numbers
+
+  claim identical(self, Rig { ..old self, aside: @aside })
+  claim if succeeds {
+    every pack: PackId {
+      @aside.has(pack) == ((old @aside).has(pack) or packs.has(pack))
+    }
+  }
+
+  for pack in packs {
+    if not @look.has(pack) { fail :unknown_pack(pack) }
+  }
+
+  @aside.add_all(packs)
+}
+
+// Runs a cue as one batch, which is committed if every pack in service that it names prepares in
+// time, and is otherwise aborted. Channels that it leaves out keep their levels.
 export fn Rig.run(edit self, cue: Cue) waits -> Report fails Refusal {
   // A cue is refused only if it doesn't fit the rig, or the numbers have run out.
   claim succeeds == (look.fits(cue, old @look) and old @last_batch < u64.max_value())
@@ -79,6 +108,18 @@ export fn Rig.run(edit self, cue: Cue) waits -> Report fails Refusal {
     }
   }
 
+  // A pack that's aside stays so, and is skipped and uncertain.
+  claim identical(@aside, old @aside)
+  claim if succeeds {
+    every pack: PackId {
+      result.skipped.has(pack) == (cue.has(pack) and (old @aside).has(pack))
+    }
+  }
+
+  claim if succeeds {
+    every pack in result.skipped { result.outcomes.get(pack) == Outcome.uncertain }
+  }
+
   // A pack is in doubt while its latest outcome is uncertain.
   claim if succeeds {
     every pack: PackId {
@@ -94,12 +135,12 @@ export fn Rig.run(edit self, cue: Cue) waits -> Report fails Refusal {
   // Every round runs on the rig's own timing.
   claim before round.Round.run(_, _, timing) { timing == old @timing }
 
-  // A batch is committed if every pack prepared in time. Otherwise `missed` has exactly those that
-  // didn't, and they were given all of their time.
+  // A batch is committed if every pack in service prepared in time. Otherwise `missed` has exactly
+  // those that didn't, and they were given all of their time.
   claim if succeeds {
     every pack: PackId {
       (result.decision is :aborted(missed) and missed.has(pack))
-        == (cue.has(pack)
+        == (takes_part(pack, cue, old @aside)
           and not has_confirmed_within(pack, result.batch, :prepare, old @timing.prepare))
     }
   }
@@ -108,14 +149,17 @@ export fn Rig.run(edit self, cue: Cue) waits -> Report fails Refusal {
     not missed.is_empty() and has_waited_out(:prepare, old @timing.prepare)
   }
 
-  // A pack is uncertain exactly when it didn't confirm the ending, given all of its time.
+  // A pack in service is uncertain exactly when it didn't confirm the ending, given all of its
+  // time.
   claim if succeeds {
     ending: Step = if result.decision is :committed { :commit } else { :roll_back }
     every pack, outcome in result.outcomes {
-      if has_confirmed_within(pack, result.batch, ending, old @timing.confirm) {
-        outcome is not :uncertain
-      } else {
-        outcome is :uncertain and has_waited_out(ending, old @timing.confirm)
+      if takes_part(pack, cue, old @aside) {
+        if has_confirmed_within(pack, result.batch, ending, old @timing.confirm) {
+          outcome is not :uncertain
+        } else {
+          outcome is :uncertain and has_waited_out(ending, old @timing.confirm)
+        }
       }
     }
   }
@@ -139,19 +183,22 @@ export fn Rig.run(edit self, cue: Cue) waits -> Report fails Refusal {
     }
   }
 
-  // Nobody is told to commit until everybody has prepared in time.
+  // Nobody is told to commit until every pack in service has prepared in time.
   claim before round.send(message) {
     if message.step is :commit {
       every pack, _ in cue {
-        has_confirmed(pack, message.batch, :prepare)
-          and has_confirmed_within(pack, message.batch, :prepare, old @timing.prepare)
+        if takes_part(pack, cue, old @aside) {
+          has_confirmed(pack, message.batch, :prepare)
+            and has_confirmed_within(pack, message.batch, :prepare, old @timing.prepare)
+        }
       }
     }
   }
 
-  // A message has this batch's number, and the levels that belong to its step.
+  // A message is for a pack in service. It has this batch's number, and the levels that belong to
+  // its step.
   claim before round.send(message) {
-    message.batch == old @last_batch + 1 and cue.has(message.pack)
+    message.batch == old @last_batch + 1 and takes_part(message.pack, cue, old @aside)
   }
 
   claim before round.send(message) {
@@ -162,11 +209,14 @@ export fn Rig.run(edit self, cue: Cue) waits -> Report fails Refusal {
     }
   }
 
-  // Every pack is sent a prepare and the ending that's reported, and none is sent the other.
+  // Every pack in service is sent a prepare and the ending that's reported, and none is sent the
+  // other.
   claim if succeeds {
     every pack, _ in cue {
-      was_sent(pack, :prepare)
-        and was_sent(pack, if result.decision is :committed { :commit } else { :roll_back })
+      if takes_part(pack, cue, old @aside) {
+        was_sent(pack, :prepare)
+          and was_sent(pack, if result.decision is :committed { :commit } else { :roll_back })
+      }
     }
   }
 
@@ -179,7 +229,7 @@ export fn Rig.run(edit self, cue: Cue) waits -> Report fails Refusal {
   // The last words, which are sent if the `Link` stops the call, keep the same rules.
   claim before LastWords.new(ending) {
     ending.batch == old @last_batch + 1
-      and every pack: PackId { ending.look.has(pack) == cue.has(pack) }
+      and every pack: PackId { ending.look.has(pack) == takes_part(pack, cue, old @aside) }
   }
 
   claim before LastWords.new(ending) {
@@ -203,18 +253,19 @@ export fn Rig.run(edit self, cue: Cue) waits -> Report fails Refusal {
 
   claim LastWords.new.calls.size == LastWords.withdraw.calls.size
 
-  change = look.plan(@look, cue)
+  change = look.plan(@look, cue, @aside)
   @last_batch = @last_batch.checked_add(1) else fail Refusal.out_of_batch_numbers
 
   known_packs = @look.keys()
   staged = batch.stage(@last_batch, change, known_packs, @timing)
   report = if staged.missed.is_empty() {
-    prove every pack, _ in cue {
+    prove every pack, _ in staged.change.new_look {
       has_confirmed(pack, @last_batch, :prepare)
         and has_confirmed_within(pack, @last_batch, :prepare, @timing.prepare)
     }
 
     for pack, levels in staged.change.new_look { @look[pack] = levels }
+    for pack, levels in staged.change.skipped { @look[pack] = levels }
     staged.commit(known_packs, @timing)
   } else {
     staged.abort(known_packs, @timing)

@@ -14,7 +14,7 @@ pub type Look = Map<PackId, List<Level>>
 // The channels to change, grouped by pack.
 pub type Cue = Map<PackId, Map<Channel, Level>>
 
-// Why a cue was refused. Nothing was sent, and nothing has changed.
+// Why a call was refused. Nothing was sent, and nothing has changed.
 pub type Refusal =
   | unknown_pack(PackId)
   | unknown_channel(pack: PackId, channel: Channel)
@@ -30,8 +30,14 @@ Refusal is Shown {
   }
 }
 
-// The whole levels of the packs that a cue names, without the cue and with it.
-pub data Change { old_look: Look, new_look: Look }
+// The whole levels of the packs in service that a cue names, without the cue and with it. `skipped`
+// has the new levels of those that are aside, which are kept but not sent.
+pub data Change { old_look: Look, new_look: Look, skipped: Look }
+
+// The cue names this pack, and it's in service.
+pub spec fn takes_part(pack: PackId, cue: Cue, aside: Set<PackId>) -> Bool {
+  cue.has(pack) and not aside.has(pack)
+}
 
 // Every pack and channel that the cue names is there.
 pub spec fn fits(cue: Cue, current: Look) -> Bool {
@@ -56,11 +62,13 @@ pub spec fn is_asked_for(levels: [Level], pack: PackId, cue: Cue, current: Look)
     and is_set(levels, earlier, settings)
 }
 
-pub fn plan(current: Look, cue: Cue) -> Change fails Refusal {
+pub fn plan(current: Look, cue: Cue, aside: Set<PackId>) -> Change fails Refusal {
   claim succeeds == fits(cue, current)
   claim if succeeds {
     every pack: PackId {
-      result.new_look.has(pack) == cue.has(pack) and result.old_look.has(pack) == cue.has(pack)
+      result.new_look.has(pack) == takes_part(pack, cue, aside)
+        and result.old_look.has(pack) == takes_part(pack, cue, aside)
+        and result.skipped.has(pack) == (cue.has(pack) and aside.has(pack))
     }
   }
 
@@ -72,11 +80,20 @@ pub fn plan(current: Look, cue: Cue) -> Change fails Refusal {
     every pack, levels in result.new_look { is_asked_for(levels, pack, cue, current) }
   }
 
-  var change = Change { old_look: Map(), new_look: Map() }
+  claim if succeeds {
+    every pack, levels in result.skipped { is_asked_for(levels, pack, cue, current) }
+  }
+
+  var change = Change { old_look: Map(), new_look: Map(), skipped: Map() }
   for pack, settings in cue {
     levels = current.get(pack) else fail :unknown_pack(pack)
-    change.new_look[pack] = with_settings(pack, levels, settings)
-    change.old_look[pack] = levels
+    changed = with_settings(pack, levels, settings)
+    if aside.has(pack) {
+      change.skipped[pack] = changed
+    } else {
+      change.new_look[pack] = changed
+      change.old_look[pack] = levels
+    }
   }
 
   change
