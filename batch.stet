@@ -1,4 +1,4 @@
-// One batch, from its prepare round to its report.
+// One batch, from its first round to its report. A cue has two rounds, and a catch-up has one.
 
 import ./last_words { LastWords }
 import ./link { BatchNumber }
@@ -12,7 +12,7 @@ pub type Decision = committed | aborted(missed: Set<PackId>)
 // pack didn't confirm either, and may show anything that it was ever sent.
 pub type Outcome = committed | rolled_back | uncertain
 
-// How a batch ended.
+// How a cue ended.
 pub data Report {
   batch: BatchNumber,
   decision: Decision,
@@ -21,6 +21,12 @@ pub data Report {
   // The cue's packs that were aside. They were sent nothing, and are uncertain.
   skipped: Set<PackId> = Set(),
 }
+
+// A pack that's caught up shows the levels that the rig holds for it.
+pub type CatchUpOutcome = caught_up | uncertain
+
+// How a catch-up ended. `outcomes` has each pack that it named.
+pub data CatchUpReport { batch: BatchNumber, outcomes: Map<PackId, CatchUpOutcome> }
 
 // A batch whose prepare round is over. Some packs may show its levels already, so it has to be
 // either committed or aborted.
@@ -68,16 +74,32 @@ fn Report.with_skipped(take self, skipped: Look) -> Report {
   self
 }
 
-// Runs a batch's last round. A pack that answers it has the outcome `confirmed`.
+// Brings each pack to its levels in `look`. A pack obeys a rollback even if it never had a prepare.
+pub fn catch_up(
+  number: BatchNumber,
+  take look: Look,
+  known_packs: [PackId],
+  timing: Timing,
+) -> CatchUpReport {
+  ending = Round { batch: number, step: :roll_back, look }
+  silent = run_ending(ending, known_packs, timing)
+
+  var outcomes = Map<PackId, CatchUpOutcome>()
+  for pack, _ in ending.look {
+    outcomes[pack] = if silent.has(pack) { :uncertain } else { :caught_up }
+  }
+
+  CatchUpReport { batch: number, outcomes }
+}
+
+// Runs a cue's last round. A pack that answers it has the outcome `confirmed`.
 fn finish(
   ending: Round,
   confirmed: Outcome,
   known_packs: [PackId],
   timing: Timing,
 ) -> Map<PackId, Outcome> {
-  last_words = LastWords(ending)
-  silent = ending.run(known_packs, timing)
-  last_words.withdraw()
+  silent = run_ending(ending, known_packs, timing)
 
   var outcomes = Map<PackId, Outcome>()
   for pack, _ in ending.look {
@@ -85,4 +107,12 @@ fn finish(
   }
 
   outcomes
+}
+
+// Returns the packs that didn't confirm the ending in time.
+fn run_ending(ending: Round, known_packs: [PackId], timing: Timing) -> Set<PackId> {
+  last_words = LastWords(ending)
+  silent = ending.run(known_packs, timing)
+  last_words.withdraw()
+  silent
 }

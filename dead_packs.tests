@@ -1,9 +1,9 @@
 // How a show carries on past a dead pack, and gets it back.
 
 import tasks
-import ./batch { Outcome, Report }
+import ./batch { CatchUpReport, Outcome, Report }
 import ./dimmer { Rig }
-import ./link { BatchNumber, Link, Step }
+import ./link { BatchNumber, Link, Message, Reply, Step }
 import ./look { Channel, Cue, Level, PackId }
 import ./round { Timing }
 import ./theater { FakeLink, FakeTheater, Pack, Theater, timed }
@@ -133,8 +133,69 @@ test "a call that names an unknown pack or channel is refused whole" {
   var rig = new_rig()
   expect rig.set_aside(Set.of([2, 9])) fails :unknown_pack(9)
   expect rig.aside().is_empty()
+  expect rig.catch_up(Set.of([1, 9])) fails :unknown_pack(9)
 
   rig.set_aside(Set.of([3]))
   expect rig.run(set([3], 2, 1)) fails :unknown_channel(3, 2)
   expect Link.send never called and rig.in_doubt().is_empty() and rig.last_batch() == 0
+}
+
+test "a repaired pack is caught up to the rig's levels, though another is still dead" {
+  var rig = change_a_pack_that_is_aside()
+  look = rig.look()
+  repair(3)
+  (report, time) = timed(() => rig.catch_up(Set.of([2, 3])))
+  expect report
+    == CatchUpReport { batch: 6, outcomes: Map.of_pairs([(2, :uncertain), (3, :caught_up)]) }
+
+  to_dead = Message { pack: 2, batch: 6, step: :roll_back, levels: [0, 0] }
+  to_repaired = Message { pack: 3, batch: 6, step: :roll_back, levels: [0, 90] }
+  expect Link.send.calls.map(call => call.args.message).filter(message => message.batch == 6)
+    == [to_dead, to_repaired, to_dead, to_dead, to_dead, to_dead]
+  expect time == timing.confirm and Theater.pack(3).levels == [0, 90] and rig.look() == look
+  expect rig.aside().is_empty() and rig.in_doubt() == Set.of([2])
+
+  _ = play(edit rig, set([3], 0, 1))
+  expect sent_in(7) == [(3, :prepare), (3, :commit)]
+}
+
+test "a pack stays aside until it confirms the very catch-up that's running" {
+  var rig = new_rig()
+  rig.set_aside(Set.of([3]))
+  kill(3)
+  first = rig.catch_up(Set.of([3]))
+  Theater.inject(Reply { pack: 3, batch: 1, step: :roll_back }, 10ms)
+  second = rig.catch_up(Set.of([3]))
+
+  expect first == CatchUpReport { batch: 1, outcomes: Map.of_pairs([(3, :uncertain)]) }
+  expect second == CatchUpReport { ..first, batch: 2 }
+  expect rig.aside() == Set.of([3]) and rig.in_doubt() == Set.of([3])
+}
+
+test "a pack that's aside can't answer its way into a batch that leaves it out" {
+  var rig = new_rig()
+  rig.set_aside(Set.of([3]))
+  for step in Step.all { Theater.inject(Reply { pack: 3, batch: 1, step }, 1ms) }
+  expect play(edit rig, set(ids, 0, 9)).outcomes.get(3) == Outcome.uncertain
+
+  Theater.inject(Reply { pack: 3, batch: 2, step: :roll_back }, 1ms)
+  expect rig.catch_up(Set.of([1])).outcomes.keys() == [1]
+  expect rig.aside() == Set.of([3]) and rig.in_doubt() == Set.of([3])
+}
+
+test "a dropped catch-up still brings back the packs that had confirmed it" {
+  var rig = new_rig()
+  rig.set_aside(Set.of([1, 3]))
+  for id in [PackId(2), 3] { kill(id) }
+  (_, time) = timed(() => tasks.limit_waits(10ms, () => rig.catch_up(Set.of(ids))))
+  expect time == 10ms and sent_in(1) == ids.map(id => (id, Step.roll_back))
+  expect rig.aside() == Set.of([3]) and rig.in_doubt() == Set.of([2, 3])
+}
+
+test "an empty catch-up uses up a number, and one with no number left changes nothing" {
+  var rig = new_rig(last_batch: u64.max_value() - 1)
+  rig.set_aside(Set.of([3]))
+  expect rig.catch_up(Set()) == CatchUpReport { batch: u64.max_value(), outcomes: Map() }
+  expect rig.catch_up(Set.of([3])) fails :out_of_batch_numbers
+  expect Link.send never called and rig.aside() == Set.of([3]) and rig.in_doubt().is_empty()
 }

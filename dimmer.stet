@@ -2,14 +2,14 @@
 
 must not panic
 
-import ./batch { Outcome, Report }
+import ./batch { CatchUpReport, Outcome, Report }
 import ./last_words { LastWords }
 import ./link { BatchNumber, Link, Step, has_confirmed, was_sent }
 import ./look { Cue, Look, PackId, Refusal, takes_part }
 import ./round { Timing, has_confirmed_within, has_waited_out }
 
 claim never uses Link.send except [round.send, last_words.say]
-claim never uses round.send except [Rig.run]
+claim never uses round.send except [Rig.run, Rig.catch_up]
 claim never uses Link.receive except [round.Round.listen]
 
 // A theater's packs, with the levels that they should be showing.
@@ -21,6 +21,9 @@ pub type Rig {
   in_doubt: Set<PackId> = Set(),
 }
   claim every method { @last_batch >= old @last_batch and @timing == old @timing }
+  claim every method except [catch_up] {
+    every pack in old @aside { @aside.has(pack) }
+  }
 
 // `look` has every pack, with the levels to go back to if its first batch is aborted. `last_batch`
 // is at least the highest batch number that the packs may have heard, or 0 if they've heard none.
@@ -34,7 +37,7 @@ export fn Rig.new(take look: Look, last_batch: BatchNumber, timing: Timing) -> R
 // The levels of every pack, after the batches that were committed.
 export fn Rig.look(self) -> Look { @look }
 
-// The number of the latest batch, whether it was committed or aborted. The next is one higher.
+// The number of the latest cue or catch-up, however it ended. The next is one higher.
 export fn Rig.last_batch(self) -> BatchNumber { @last_batch }
 
 // The packs that cues skip. The others are in service.
@@ -274,6 +277,107 @@ export fn Rig.run(edit self, cue: Cue) waits -> Report fails Refusal {
   // A dropped call gets here too, since a cancel only ends its waits.
   for pack, outcome in report.outcomes {
     if outcome is :uncertain { @in_doubt.add(pack) } else { @in_doubt.swap_remove(pack) }
+  }
+
+  report
+}
+
+// Sends each of these packs the levels that the rig holds for it, as one batch. Each that confirms
+// them in time is in service and out of doubt, whatever the others do.
+export fn Rig.catch_up(edit self, packs: Set<PackId>) waits -> CatchUpReport fails Refusal {
+  // It's refused only if it names an unknown pack, or the numbers have run out.
+  claim succeeds
+    == ((every pack in packs { (old @look).has(pack) }) and old @last_batch < u64.max_value())
+  claim if fails { identical(self, old self) and Link.send never called }
+  claim if fails Refusal.unknown_pack(pack) { packs.has(pack) and not (old @look).has(pack) }
+  claim if fails Refusal.out_of_batch_numbers { old @last_batch == u64.max_value() }
+  claim never fails Refusal.unknown_channel(_, _)
+
+  // It has a new number, and leaves the rig's levels alone.
+  claim if succeeds {
+    result.batch == old @last_batch + 1 and @last_batch == result.batch
+  }
+
+  claim identical(@look, old @look)
+
+  // Each of its packs is sent the rig's levels as a rollback, and nothing else is sent.
+  claim if succeeds {
+    every pack in packs { was_sent(pack, :roll_back) }
+  }
+
+  claim before round.send(message) {
+    message.batch == old @last_batch + 1
+      and message.step is :roll_back
+      and packs.has(message.pack)
+      and (old @look).get(message.pack) == message.levels
+  }
+
+  // A pack is caught up exactly when it confirmed this very batch, given all of its time.
+  claim before round.Round.run(_, _, timing) { timing == old @timing }
+  claim if succeeds {
+    every pack: PackId { result.outcomes.has(pack) == packs.has(pack) }
+  }
+
+  claim if succeeds {
+    every pack, outcome in result.outcomes {
+      if has_confirmed_within(pack, result.batch, :roll_back, old @timing.confirm) {
+        outcome is :caught_up
+      } else {
+        outcome is :uncertain and has_waited_out(:roll_back, old @timing.confirm)
+      }
+    }
+  }
+
+  claim if succeeds {
+    every pack, outcome in result.outcomes {
+      outcome is :uncertain or has_confirmed(pack, result.batch, :roll_back)
+    }
+  }
+
+  claim every Link.receive returned received {
+    if received is :ok(reply) {
+      (old @look).has(reply.pack) and 1 <= reply.batch <= old @last_batch + 1
+    }
+  }
+
+  // Each pack's standing follows from its own outcome alone.
+  claim if succeeds {
+    every pack: PackId {
+      if result.outcomes.get(pack) is some(:caught_up) {
+        not @aside.has(pack) and not @in_doubt.has(pack)
+      } else {
+        @aside.has(pack) == (old @aside).has(pack)
+          and @in_doubt.has(pack) == (packs.has(pack) or (old @in_doubt).has(pack))
+      }
+    }
+  }
+
+  // The round runs with one set of last words ready, which repeat its messages.
+  claim before LastWords.new(ending) {
+    ending.batch == old @last_batch + 1
+      and ending.step is :roll_back
+      and (every pack: PackId { ending.look.has(pack) == packs.has(pack) })
+      and every pack, levels in ending.look { (old @look).get(pack) == levels }
+  }
+
+  claim before round.Round.run(_) {
+    LastWords.new.calls.size == LastWords.withdraw.calls.size + 1
+  }
+
+  claim LastWords.new.calls.size == LastWords.withdraw.calls.size
+
+  held = look.select(@look, packs)
+  @last_batch = @last_batch.checked_add(1) else fail Refusal.out_of_batch_numbers
+
+  report = batch.catch_up(@last_batch, held, @look.keys(), @timing)
+  for pack, outcome in report.outcomes {
+    match outcome {
+      :caught_up => {
+        @aside.swap_remove(pack)
+        @in_doubt.swap_remove(pack)
+      }
+      :uncertain => @in_doubt.add(pack)
+    }
   }
 
   report

@@ -1,9 +1,9 @@
-// Breaks the link partway through a cue, and looks at what the packs are left with.
+// Breaks the link partway through a cue or a catch-up, and looks at what the packs are left with.
 
 import sim
 import tasks
 import ./dimmer { Rig }
-import ./link { BatchNumber, Step }
+import ./link { BatchNumber, Link, Step }
 import ./look { Level, PackId }
 import ./round { Timing }
 import ./theater { FakeLink, FakeTheater, Pack, Theater, idle_for }
@@ -14,9 +14,10 @@ const timing = Timing { prepare: 50ms, confirm: 100ms, resend: 20ms }
 const ids: List<PackId> = [1, 2, 3]
 
 // Sets channel 0 of every pack from a new rig, and returns false if the call was stopped.
-fn run_cue(last_batch: BatchNumber, level: Level) -> Bool {
+fn run_cue(last_batch: BatchNumber, level: Level, aside: [PackId] = []) -> Bool {
   _ = tasks.isolated(() => {
     var rig = Rig(Map.of(ids, id => (id, [0, Level(id)])), last_batch, timing)
+    rig.set_aside(Set.of(aside))
     rig.run(Map.of(ids, id => (id, Map.of_pairs([(0, level)]))))
   }) catch tasks.StopReport(_) {
     return false
@@ -73,4 +74,34 @@ test "whichever call breaks in a batch that can't commit, every pack is rolled b
   Theater.break_after(good_calls)
   expect run_cue(last_batch, 9) == (good_calls == 24)
   expect_all_at(last_batch + 1, :roll_back, 0)
+}
+
+test "whichever call breaks in a cue, a pack that's aside is sent nothing" {
+  set_up(0, is_third_mute: false)
+  good_calls = each(0..8)
+  Theater.break_after(good_calls)
+  expect not run_cue(0, 9, aside: [2])
+
+  idle_for(10ms)
+  level: Level = if good_calls < 4 { 0 } else { 9 }
+  expect ids.map(id => Theater.pack(id).levels) == [[level, 1], [0, 2], [level, 3]]
+  expect Link.send.calls.all(call => call.args.message.pack != 2)
+}
+
+test "whichever call breaks in a catch-up, just its own packs are sent the rig's levels" {
+  last_batch = each(last_batches)
+  set_up(last_batch, is_third_mute: false)
+  Theater.break_after(each(0..4))
+  expect tasks.isolated(() => {
+    var rig = Rig(Map.of(ids, id => (id, [7, Level(id)])), last_batch, timing)
+    rig.set_aside(Set.of([2, 3]))
+    rig.catch_up(Set.of([1, 3]))
+  }) fails tasks.StopReport { .. }
+
+  idle_for(10ms)
+  expect ids.map(id => Theater.pack(id).levels) == [[7, 1], [0, 2], [7, 3]]
+  expect Link.send.calls.all(call => {
+    message = call.args.message
+    message.pack != 2 and message.batch == last_batch + 1 and message.step is :roll_back
+  })
 }

@@ -99,6 +99,25 @@ pub fn plan(current: Look, cue: Cue, aside: Set<PackId>) -> Change fails Refusal
   change
 }
 
+// The whole levels of just these packs.
+pub fn select(current: Look, packs: Set<PackId>) -> Look fails Refusal {
+  claim succeeds == every pack in packs { current.has(pack) }
+  claim if succeeds {
+    every pack: PackId { result.has(pack) == packs.has(pack) }
+  }
+
+  claim if succeeds {
+    every pack, levels in result { current.get(pack) == levels }
+  }
+
+  var selected: Look = Map()
+  for pack in packs {
+    selected[pack] = current.get(pack) else fail :unknown_pack(pack)
+  }
+
+  selected
+}
+
 fn with_settings(pack: PackId, levels: [Level], settings: Map<Channel, Level>) -> List<Level>
     fails Refusal {
   claim succeeds == every channel, _ in settings { channel < levels.size }
