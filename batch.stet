@@ -20,6 +20,8 @@ pub data Report {
   outcomes: Map<PackId, Outcome>,
   // The cue's packs that were aside. They were sent nothing, and are uncertain.
   skipped: Set<PackId> = Set(),
+  // The packs that reached the rig's limit on misses in this cue, and were set aside as it ended.
+  newly_aside: Set<PackId> = Set(),
 }
 
 // A pack that's caught up shows the levels that the rig holds for it.

@@ -199,3 +199,103 @@ test "an empty catch-up uses up a number, and one with no number left changes no
   expect rig.catch_up(Set.of([3])) fails :out_of_batch_numbers
   expect Link.send never called and rig.aside() == Set.of([3]) and rig.in_doubt().is_empty()
 }
+
+// Plays a cue of all three packs, in which pack 3 misses the prepare but confirms the rollback.
+fn miss_once(edit rig: Rig) -> Report {
+  deafen(3, [:prepare])
+  report = play(edit rig, set(ids, 0, 9))
+  repair(3)
+  report
+}
+
+test "a pack is set aside when its misses in a row reach the limit" {
+  var rig = new_rig()
+  rig.set_miss_limit(2)
+  expect miss_once(edit rig).newly_aside.is_empty()
+  met = play(edit rig, set(ids, 0, 9))
+  expect met.decision == :committed and met.newly_aside.is_empty()
+  expect miss_once(edit rig).newly_aside.is_empty()
+  expect miss_once(edit rig) == Report {
+    batch: 4,
+    decision: :aborted(Set.of([3])),
+    outcomes: Map.of(ids, id => (id, Outcome.rolled_back)),
+    newly_aside: Set.of([3]),
+  }
+
+  expect rig.aside() == Set.of([3]) and rig.in_doubt().is_empty() and rig.last_batch() == 4
+
+  next = play(edit rig, set(ids, 0, 9))
+  expect next.batch == 5 and next.decision == :committed and next.skipped == Set.of([3])
+  expect next.newly_aside.is_empty() and rig.in_doubt() == Set.of([3])
+}
+
+test "a cue that no pack acknowledges sets none aside" {
+  var rig = new_rig()
+  rig.set_miss_limit(1)
+  for id in ids { kill(id) }
+  expect play(edit rig, set(ids, 0, 9)).decision == :aborted(Set.of(ids))
+  expect rig.in_doubt() == Set.of(ids) and rig.aside().is_empty()
+
+  for id in ids { repair(id) }
+  expect rig.catch_up(Set.of(ids)).batch == 2 and rig.in_doubt().is_empty()
+}
+
+test "a dropped cue sets no pack aside, and sends nothing to one that's aside" {
+  var rig = new_rig()
+  rig.set_miss_limit(1)
+  rig.set_aside(Set.of([3]))
+  kill(2)
+  drop_after(10ms, edit rig, set(ids, 0, 50))
+  expect sent_in(1) == [(1, :prepare), (2, :prepare), (1, :roll_back), (2, :roll_back)]
+  expect rig.in_doubt() == Set.of(ids) and rig.aside() == Set.of([3])
+  expect rig.look().values() == [[0, 0], [0, 0], [0, 0]]
+}
+
+test "a cue that's dropped in its last round neither adds to a count nor zeroes it" {
+  var rig = new_rig()
+  rig.set_miss_limit(2)
+  _ = miss_once(edit rig)
+
+  // Pack 3 has missed the prepare deadline by then, or has met it.
+  deafen(3, each(Step.all, [Step.commit]))
+  drop_after(60ms, edit rig, set(ids, 0, 50))
+  expect rig.aside().is_empty()
+  expect miss_once(edit rig).newly_aside == Set.of([3])
+}
+
+test "a cue that only a skipped pack could have acknowledged changes no count" {
+  var rig = new_rig()
+  rig.set_miss_limit(1)
+  rig.set_aside(Set.of([1]))
+  kill(3)
+  expect play(edit rig, set([1, 3], 0, 9)).newly_aside.is_empty()
+}
+
+type Interlude = new_limit | catch_up | failed_catch_up | cue_without_it
+
+test "a count is zeroed by setting the limit or by being caught up, and otherwise kept" {
+  var rig = new_rig()
+  rig.set_miss_limit(2)
+  _ = miss_once(edit rig)
+
+  interlude = each(Interlude.all)
+  if interlude is :failed_catch_up { kill(3) }
+  match interlude {
+    :new_limit => rig.set_miss_limit(2)
+    :catch_up | :failed_catch_up => _ = rig.catch_up(Set.of([3]))
+    :cue_without_it => _ = play(edit rig, set([1, 2], 0, 9))
+  }
+
+  expect miss_once(edit rig).newly_aside.is_empty() == (interlude is :new_limit | :catch_up)
+}
+
+test "the highest limit takes 255 misses, and without one no number of them is enough" {
+  has_limit = each(true, false)
+  var rig = new_rig()
+  rig.set_miss_limit(255)
+  if not has_limit { rig.set_miss_limit(none) }
+  for count in 1..=300 {
+    _ = miss_once(edit rig)
+    expect rig.aside().has(3) == (has_limit and count >= 255)
+  }
+}

@@ -6,6 +6,7 @@ import ./batch { CatchUpReport, Outcome, Report }
 import ./last_words { LastWords }
 import ./link { BatchNumber, Link, Step, has_confirmed, was_sent }
 import ./look { Cue, Look, PackId, Refusal, takes_part }
+import ./misses { MissLimit, Misses, has_met, has_missed }
 import ./round { Timing, has_confirmed_within, has_waited_out }
 
 claim never uses Link.send except [round.send, last_words.say]
@@ -19,8 +20,10 @@ pub type Rig {
   timing: Timing,
   aside: Set<PackId> = Set(),
   in_doubt: Set<PackId> = Set(),
+  misses: Misses = Misses(none),
 }
   claim every method { @last_batch >= old @last_batch and @timing == old @timing }
+  claim every method except [set_miss_limit] { @misses.limit == old @misses.limit }
   claim every method except [catch_up] {
     every pack in old @aside { @aside.has(pack) }
   }
@@ -30,6 +33,7 @@ pub type Rig {
 export fn Rig.new(take look: Look, last_batch: BatchNumber, timing: Timing) -> Rig {
   claim identical(result.look(), look) and result.last_batch() == last_batch
   claim result.timing == timing and result.aside().is_empty() and result.in_doubt().is_empty()
+  claim result.misses.limit is none
 
   Rig { look, last_batch, timing }
 }
@@ -66,6 +70,15 @@ export fn Rig.set_aside(edit self, packs: Set<PackId>) fails Refusal {
   }
 
   @aside.add_all(packs)
+}
+
+// From now on, a pack is set aside once it has missed `limit` prepare deadlines in a row, or never
+// if that's none. Every pack's count starts again from zero.
+export fn Rig.set_miss_limit(edit self, limit: MissLimit?) {
+  claim identical(self, Rig { ..old self, misses: @misses })
+  claim @misses.limit == limit and every pack: PackId { @misses.count(pack) == 0 }
+
+  @misses = Misses(limit)
 }
 
 // Runs a cue as one batch, which is committed if every pack in service that it names prepares in
@@ -111,8 +124,7 @@ export fn Rig.run(edit self, cue: Cue) waits -> Report fails Refusal {
     }
   }
 
-  // A pack that's aside stays so, and is skipped and uncertain.
-  claim identical(@aside, old @aside)
+  // A pack that was aside is skipped and uncertain.
   claim if succeeds {
     every pack: PackId {
       result.skipped.has(pack) == (cue.has(pack) and (old @aside).has(pack))
@@ -121,6 +133,45 @@ export fn Rig.run(edit self, cue: Cue) waits -> Report fails Refusal {
 
   claim if succeeds {
     every pack in result.skipped { result.outcomes.get(pack) == Outcome.uncertain }
+  }
+
+  // The report names every pack that the cue sets aside.
+  claim if succeeds {
+    every pack: PackId {
+      @aside.has(pack) == ((old @aside).has(pack) or result.newly_aside.has(pack))
+    }
+  }
+
+  // A cue counts if there's a limit, it wasn't dropped, and some pack prepared in time. Each pack
+  // that missed the deadline then has one more miss, or is set aside, and each that met it has
+  // none.
+  claim if succeeds {
+    is_counted = @misses.limit is not none
+      and last round.is_canceled returned false
+      and any pack, _ in cue { has_met(result, pack) }
+    every pack: PackId {
+      earlier = (old @misses).count(pack)
+      if is_counted and has_missed(result, pack) and @misses.limit is some(limit) {
+        result.newly_aside.has(pack) == (earlier + 1 >= limit)
+          and (result.newly_aside.has(pack) or @misses.count(pack) == earlier + 1)
+      } else {
+        not result.newly_aside.has(pack)
+          and @misses.count(pack) == if is_counted and has_met(result, pack) { 0 } else { earlier }
+      }
+    }
+  }
+
+  // However it counts, a cue never loses a pack that answered in time, nor all of its packs at
+  // once.
+  claim if succeeds {
+    every pack in result.newly_aside {
+      takes_part(pack, cue, old @aside)
+        and not has_confirmed_within(pack, result.batch, :prepare, old @timing.prepare)
+    }
+  }
+
+  claim if succeeds and not result.newly_aside.is_empty() {
+    any pack, _ in cue { not @aside.has(pack) }
   }
 
   // A pack is in doubt while its latest outcome is uncertain.
@@ -261,7 +312,7 @@ export fn Rig.run(edit self, cue: Cue) waits -> Report fails Refusal {
 
   known_packs = @look.keys()
   staged = batch.stage(@last_batch, change, known_packs, @timing)
-  report = if staged.missed.is_empty() {
+  var report = if staged.missed.is_empty() {
     prove every pack, _ in staged.change.new_look {
       has_confirmed(pack, @last_batch, :prepare)
         and has_confirmed_within(pack, @last_batch, :prepare, @timing.prepare)
@@ -277,6 +328,12 @@ export fn Rig.run(edit self, cue: Cue) waits -> Report fails Refusal {
   // A dropped call gets here too, since a cancel only ends its waits.
   for pack, outcome in report.outcomes {
     if outcome is :uncertain { @in_doubt.add(pack) } else { @in_doubt.swap_remove(pack) }
+  }
+
+  // This comes after the last wait, so that a cue changes no count wherever it's dropped.
+  if not round.is_canceled() {
+    report.newly_aside = @misses.record(report)
+    @aside.add_all(report.newly_aside)
   }
 
   report
@@ -344,10 +401,11 @@ export fn Rig.catch_up(edit self, packs: Set<PackId>) waits -> CatchUpReport fai
   claim if succeeds {
     every pack: PackId {
       if result.outcomes.get(pack) is some(:caught_up) {
-        not @aside.has(pack) and not @in_doubt.has(pack)
+        not @aside.has(pack) and not @in_doubt.has(pack) and @misses.count(pack) == 0
       } else {
         @aside.has(pack) == (old @aside).has(pack)
           and @in_doubt.has(pack) == (packs.has(pack) or (old @in_doubt).has(pack))
+          and @misses.count(pack) == (old @misses).count(pack)
       }
     }
   }
@@ -375,6 +433,7 @@ export fn Rig.catch_up(edit self, packs: Set<PackId>) waits -> CatchUpReport fai
       :caught_up => {
         @aside.swap_remove(pack)
         @in_doubt.swap_remove(pack)
+        @misses.forget(pack)
       }
       :uncertain => @in_doubt.add(pack)
     }

@@ -142,7 +142,7 @@ fn Round.listen(self, known_packs: [PackId], started: MonotonicTime, until: Dura
 }
 
 // A claim can't name `tasks.is_canceled` itself.
-fn is_canceled() -> Bool { tasks.is_canceled() }
+pub fn is_canceled() -> Bool { tasks.is_canceled() }
 
 fn Round.is_confirmed_by(self, reply: Reply) -> Bool {
   reply.batch == @batch and reply.step == @step
