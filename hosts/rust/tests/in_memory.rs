@@ -1,7 +1,7 @@
 //! The crate on a link with no network, where every message can be checked.
 
 use console::wire;
-use std::collections::{BTreeMap, VecDeque};
+use std::collections::{BTreeMap, BTreeSet, VecDeque};
 use std::future::{pending, poll_fn, Future};
 use std::ops::Range;
 use std::panic::{catch_unwind, AssertUnwindSafe};
@@ -9,7 +9,9 @@ use std::pin::pin;
 use std::sync::Mutex;
 use std::task::Poll;
 use stet_dimmer::stet::{self, block_on, BoxError, Micros};
-use stet_dimmer::{Decision, Link, Message, Outcome, Reply, Rig, Step, Timing};
+use stet_dimmer::{
+    CatchUpOutcome, Decision, Link, Message, Outcome, Refusal, Reply, Rig, Step, Timing,
+};
 
 /// So long that nothing is late or repeated, even on a busy machine.
 const LONG: Micros = Micros::from_secs(100);
@@ -24,6 +26,8 @@ struct Wires {
     sent: Mutex<Vec<Message>>,
     replies: Mutex<VecDeque<Reply>>,
     unanswered: Option<Step>,
+    /// These packs never answer.
+    dead: Range<u16>,
     /// Sending to these packs breaks.
     unreachable: Range<u16>,
     /// Receiving a reply with this step breaks.
@@ -40,6 +44,20 @@ impl Wires {
         Err("the link broke".into())
     }
 
+    /// Runs a call until it has sent this step and read every reply, and then drops it.
+    fn drop_in(&self, step: Step, call: impl Future) {
+        let mut call = pin!(call);
+        block_on(poll_fn(|context| {
+            assert!(call.as_mut().poll(context).is_pending());
+            let has_begun = self.sent.lock().unwrap().iter().any(|message| message.step == step);
+            if has_begun && self.replies.lock().unwrap().is_empty() {
+                Poll::Ready(())
+            } else {
+                Poll::Pending
+            }
+        }));
+    }
+
     fn last_messages(&self) -> BTreeMap<u16, Message> {
         self.sent.lock().unwrap().iter().map(|message| (message.pack, message.clone())).collect()
     }
@@ -50,7 +68,7 @@ impl Link for Wires {
         if self.unreachable.contains(&message.pack) {
             return self.break_now();
         }
-        if self.unanswered != Some(message.step) {
+        if self.unanswered != Some(message.step) && !self.dead.contains(&message.pack) {
             self.replies.lock().unwrap().push_back(wire::reply_to(&message));
         }
         self.sent.lock().unwrap().push(message);
@@ -126,23 +144,12 @@ fn a_dropped_call_sends_one_ending_and_the_rig_remembers_that_one() {
     for (step, ending, level) in cases {
         let mut rig = Rig::new(&look(&packs, OLD), 41, &TIMING).unwrap();
         let wires = Wires { unanswered: Some(step), ..Wires::default() };
-        let has_begun = || wires.sent.lock().unwrap().iter().any(|message| message.step == step);
-        {
-            let cue = cue(&packs);
-            let mut call = pin!(rig.run(&cue, &wires));
-            block_on(poll_fn(|context| {
-                assert!(call.as_mut().poll(context).is_pending());
-                if has_begun() {
-                    Poll::Ready(())
-                } else {
-                    Poll::Pending
-                }
-            }));
-        }
+        wires.drop_in(step, rig.run(&cue(&packs), &wires));
 
         assert_eq!(wires.sent.lock().unwrap().len(), 2 * packs.len());
         assert_eq!(wires.last_messages(), messages(&packs, 42, ending, level));
         assert_eq!((rig.look().unwrap(), rig.last_batch().unwrap()), (look(&packs, level), 42));
+        assert_eq!(rig.in_doubt().unwrap(), packs.into());
     }
 }
 
@@ -181,4 +188,89 @@ fn the_shortest_resend_does_not_drown_the_answers_of_healthy_packs() {
         let committed = report.outcomes.values().filter(|&outcome| *outcome == Outcome::Committed);
         assert_eq!(committed.count(), packs.len());
     }
+}
+
+/// Has packs 1, 2 and 3, with pack 3 aside and a limit of one miss.
+fn rig_with_one_aside(timing: &Timing) -> Rig {
+    let mut rig = Rig::new(&look(&[1, 2, 3], OLD), 0, timing).unwrap();
+    rig.set_miss_limit(Some(1)).unwrap();
+    rig.set_aside(&[3].into()).unwrap();
+    rig
+}
+
+/// The packs that are aside, and those that are in doubt.
+fn standing(rig: &Rig) -> (BTreeSet<u16>, BTreeSet<u16>) {
+    (rig.aside().unwrap(), rig.in_doubt().unwrap())
+}
+
+#[test]
+fn a_dropped_cue_raises_doubt_but_sets_no_pack_aside() {
+    let soon = Timing { prepare: Micros::from_millis(500), ..TIMING };
+    let cases = [(TIMING, Step::Prepare, vec![1, 2, 3]), (soon, Step::RollBack, vec![2, 3])];
+    for (timing, step, in_doubt) in cases {
+        let mut rig = rig_with_one_aside(&timing);
+        let wires = Wires { dead: 2..3, ..Wires::default() };
+        wires.drop_in(step, rig.run(&cue(&[1, 2, 3]), &wires));
+        assert_eq!(wires.last_messages(), messages(&[1, 2], 1, Step::RollBack, OLD));
+        assert_eq!(standing(&rig), ([3].into(), BTreeSet::from_iter(in_doubt)));
+        assert_eq!(rig.look().unwrap(), look(&[1, 2, 3], OLD));
+    }
+}
+
+#[test]
+fn a_dropped_catch_up_still_brings_back_the_pack_that_confirmed_it() {
+    let mut rig = rig_with_one_aside(&TIMING);
+    let wires = Wires { dead: 2..3, ..Wires::default() };
+    wires.drop_in(Step::RollBack, rig.catch_up(&[2, 3].into(), &wires));
+    assert_eq!(wires.last_messages(), messages(&[2, 3], 1, Step::RollBack, OLD));
+    assert_eq!(standing(&rig), ([].into(), [2].into()));
+}
+
+#[test]
+fn a_broken_cue_sends_nothing_to_a_pack_that_is_aside() {
+    let cases = [(Step::Prepare, Step::RollBack, OLD), (Step::Commit, Step::Commit, NEW)];
+    for (step, ending, level) in cases {
+        let mut rig = rig_with_one_aside(&TIMING);
+        let wires = Wires { unreadable: Some(step), ..Wires::default() };
+        assert!(block_on(rig.run(&cue(&[1, 2, 3]), &wires)).is_err());
+        assert_eq!(wires.last_messages(), messages(&[1, 2], 1, ending, level));
+    }
+}
+
+#[test]
+fn a_broken_catch_up_still_reaches_its_other_packs_and_closes_the_rig() {
+    let mut rig = rig_with_one_aside(&TIMING);
+    let wires = Wires { unreachable: 1..2, ..Wires::default() };
+    assert!(block_on(rig.catch_up(&[1, 3].into(), &wires)).is_err());
+    assert_eq!(wires.last_messages(), messages(&[3], 1, Step::RollBack, OLD));
+    assert!(rig.aside().is_err());
+}
+
+#[test]
+fn an_unknown_pack_or_a_limit_of_zero_is_refused_and_changes_nothing() {
+    let mut rig = rig_with_one_aside(&TIMING);
+    let wires = Wires::default();
+    let is_refused = |error| matches!(error, stet::Error::Failed(Refusal::UnknownPack(9)));
+    assert!(rig.set_aside(&[2, 9].into()).is_err_and(is_refused));
+    assert!(block_on(rig.catch_up(&[3, 9].into(), &wires)).is_err_and(is_refused));
+    assert!(rig.set_miss_limit(Some(0)).is_err());
+    assert_eq!(standing(&rig), ([3].into(), [].into()));
+    assert!(rig.last_batch().unwrap() == 0 && wires.last_messages().is_empty());
+}
+
+#[test]
+fn the_largest_rig_is_set_aside_and_caught_up_whole() {
+    let packs: Vec<u16> = (0..=u16::MAX).collect();
+    let all = BTreeSet::from_iter(0..=u16::MAX);
+    let mut rig = Rig::new(&look(&packs, OLD), 0, &TIMING).unwrap();
+    let wires = Wires::default();
+    rig.set_aside(&all).unwrap();
+    let report = block_on(rig.run(&cue(&packs), &wires)).unwrap();
+    assert!(report.decision == Decision::Committed && report.skipped == all);
+    assert!(wires.last_messages().is_empty() && rig.in_doubt().unwrap() == all);
+
+    let report = block_on(rig.catch_up(&all, &wires)).unwrap();
+    assert!(report.outcomes == all.iter().map(|&pack| (pack, CatchUpOutcome::CaughtUp)).collect());
+    assert!(wires.last_messages() == messages(&packs, 2, Step::RollBack, NEW));
+    assert!(standing(&rig) == ([].into(), [].into()));
 }
