@@ -12,6 +12,7 @@ struct State {
     levels: Vec<u8>,
     is_eager: bool,
     is_mute: bool,
+    is_dead: bool,
     /// The newest batch that the pack has heard of, and whether it has been told how that ended.
     progress: (u64, bool),
 }
@@ -49,7 +50,7 @@ impl Pack {
                 return;
             };
             let mut state = state.lock().unwrap();
-            if state.obey(&message) && !state.is_mute {
+            if !state.is_dead && state.obey(&message) && !state.is_mute {
                 let _ = socket.send_to(&wire::encode_reply(wire::reply_to(&message)), console);
             }
         })?;
@@ -67,6 +68,11 @@ impl Pack {
     /// A mute pack still obeys, but never replies.
     pub fn set_mute(&self, is_mute: bool) {
         self.state.lock().unwrap().is_mute = is_mute;
+    }
+
+    /// A dead pack hears and says nothing.
+    pub fn set_dead(&self, is_dead: bool) {
+        self.state.lock().unwrap().is_dead = is_dead;
     }
 }
 
