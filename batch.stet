@@ -55,25 +55,14 @@ pub fn Staged.commit(take self, known_packs: [PackId], timing: Timing) -> Report
 
   Staged { number, change, .. } = take self
   ending = Round { batch: number, step: :commit, look: change.new_look }
-  outcomes = finish(ending, :committed, known_packs, timing)
-  Report { batch: number, decision: :committed, outcomes }.with_skipped(change.skipped)
+  finish(ending, :committed, change.skipped, known_packs, timing)
 }
 
 // Every pack in service is told, since one that didn't answer may still have applied its levels.
 pub fn Staged.abort(take self, known_packs: [PackId], timing: Timing) -> Report {
   Staged { number, change, missed } = take self
   ending = Round { batch: number, step: :roll_back, look: change.old_look }
-  outcomes = finish(ending, :rolled_back, known_packs, timing)
-  Report { batch: number, decision: :aborted(missed), outcomes }.with_skipped(change.skipped)
-}
-
-fn Report.with_skipped(take self, skipped: Look) -> Report {
-  for pack, _ in skipped {
-    @outcomes[pack] = :uncertain
-    @skipped.add(pack)
-  }
-
-  self
+  finish(ending, :aborted(missed), change.skipped, known_packs, timing)
 }
 
 // Brings each pack to its levels in `look`. A pack obeys a rollback even if it never had a prepare.
@@ -94,18 +83,44 @@ pub fn catch_up(
   CatchUpReport { batch: number, outcomes }
 }
 
-// Runs a cue's last round. A pack that answers it has the outcome `confirmed`.
+// Runs a cue's last round, and reports on it.
 fn finish(
   ending: Round,
-  confirmed: Outcome,
+  take decision: Decision,
+  skipped: Look,
   known_packs: [PackId],
   timing: Timing,
-) -> Map<PackId, Outcome> {
+) -> Report {
   silent = run_ending(ending, known_packs, timing)
+  confirmed: Outcome = if decision is :committed { :committed } else { :rolled_back }
+  outcomes = list_outcomes(ending.look, silent, confirmed, skipped)
+  Report { batch: ending.batch, decision, outcomes, skipped: Set.of(skipped.keys()) }
+}
+
+// A pack that was told the ending, and wasn't silent, has the outcome `confirmed`.
+fn list_outcomes(
+  told: Look,
+  silent: Set<PackId>,
+  confirmed: Outcome,
+  skipped: Look,
+) -> Map<PackId, Outcome> {
+  claim every pack: PackId { result.has(pack) == (told.has(pack) or skipped.has(pack)) }
+  claim every pack, outcome in result {
+    outcome == if silent.has(pack) or skipped.has(pack) { :uncertain } else { confirmed }
+  }
 
   var outcomes = Map<PackId, Outcome>()
-  for pack, _ in ending.look {
+  for pack, _ in told {
     outcomes[pack] = if silent.has(pack) { :uncertain } else { confirmed }
+  }
+
+  for pack, _ in skipped {
+    invariant every other, outcome in outcomes {
+      is_done = skipped.has(other) and not _rest.has(other)
+      outcome == if silent.has(other) or is_done { :uncertain } else { confirmed }
+    }
+
+    outcomes[pack] = :uncertain
   }
 
   outcomes

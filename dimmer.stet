@@ -186,6 +186,23 @@ export fn Rig.run(edit self, cue: Cue) waits -> Report fails Refusal {
     }
   }
 
+  // The rig is never wrongly sure of a pack. One that's out of doubt either was so already, at the
+  // same levels, or has confirmed an ending that carried just what the rig now holds.
+  claim if succeeds {
+    ending: Step = if result.decision is :committed { :commit } else { :roll_back }
+    every pack, levels in @look {
+      @in_doubt.has(pack)
+        or has_confirmed(pack, result.batch, ending)
+        or (not cue.has(pack) and not (old @in_doubt).has(pack) and (old @look).get(pack) == levels)
+    }
+  }
+
+  claim if succeeds {
+    every Link.send(message) returned _ {
+      message.step is :prepare or @look.get(message.pack) == message.levels
+    }
+  }
+
   // Every round runs on the rig's own timing.
   claim before round.Round.run(_, _, timing) { timing == old @timing }
 
@@ -318,17 +335,15 @@ export fn Rig.run(edit self, cue: Cue) waits -> Report fails Refusal {
         and has_confirmed_within(pack, @last_batch, :prepare, @timing.prepare)
     }
 
-    for pack, levels in staged.change.new_look { @look[pack] = levels }
-    for pack, levels in staged.change.skipped { @look[pack] = levels }
+    look.update(edit @look, staged.change.new_look)
+    look.update(edit @look, staged.change.skipped)
     staged.commit(known_packs, @timing)
   } else {
     staged.abort(known_packs, @timing)
   }
 
   // A dropped call gets here too, since a cancel only ends its waits.
-  for pack, outcome in report.outcomes {
-    if outcome is :uncertain { @in_doubt.add(pack) } else { @in_doubt.swap_remove(pack) }
-  }
+  update_doubt(edit @in_doubt, report.outcomes)
 
   // This comes after the last wait, so that a cue changes no count wherever it's dropped.
   if not round.is_canceled() {
@@ -337,6 +352,21 @@ export fn Rig.run(edit self, cue: Cue) waits -> Report fails Refusal {
   }
 
   report
+}
+
+fn update_doubt(edit in_doubt: Set<PackId>, outcomes: Map<PackId, Outcome>) {
+  claim every pack: PackId {
+    in_doubt.has(pack)
+      == if outcomes.has(pack) {
+        outcomes.get(pack) == Outcome.uncertain
+      } else {
+        (old in_doubt).has(pack)
+      }
+  }
+
+  for pack, outcome in outcomes {
+    if outcome is :uncertain { in_doubt.add(pack) } else { in_doubt.swap_remove(pack) }
+  }
 }
 
 // Sends each of these packs the levels that the rig holds for it, as one batch. Each that confirms

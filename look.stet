@@ -64,6 +64,16 @@ pub spec fn is_asked_for(levels: [Level], pack: PackId, cue: Cue, current: Look)
 
 pub fn plan(current: Look, cue: Cue, aside: Set<PackId>) -> Change fails Refusal {
   claim succeeds == fits(cue, current)
+  claim if fails Refusal.unknown_pack(pack) { cue.has(pack) and not current.has(pack) }
+  claim if fails Refusal.unknown_channel(pack, channel) {
+    cue.get(pack) is some(settings)
+      and settings.has(channel)
+      and current.get(pack) is some(levels)
+      and channel >= levels.size
+  }
+
+  claim never fails Refusal.out_of_batch_numbers
+
   claim if succeeds {
     every pack: PackId {
       result.new_look.has(pack) == takes_part(pack, cue, aside)
@@ -97,6 +107,15 @@ pub fn plan(current: Look, cue: Cue, aside: Set<PackId>) -> Change fails Refusal
   }
 
   change
+}
+
+// Gives the packs in `changed` those levels.
+pub fn update(edit current: Look, changed: Look) {
+  claim every pack: PackId {
+    current.get(pack) == if changed.has(pack) { changed.get(pack) } else { (old current).get(pack) }
+  }
+
+  for pack, levels in changed { current[pack] = levels }
 }
 
 // The whole levels of just these packs.

@@ -44,6 +44,12 @@ pub fn Misses.record(edit self, report: Report) -> Set<PackId> {
 
   var has_any_met = false
   for pack, _ in report.outcomes {
+    invariant if has_any_met { is_counted }
+    invariant every other: PackId {
+      @count(other)
+        == if has_met(report, other) and not _rest.has(other) { 0 } else { (old self).count(other) }
+    }
+
     if report.skipped.has(pack) or missed.has(pack) { continue }
     has_any_met = true
     @forget(pack)
@@ -53,7 +59,17 @@ pub fn Misses.record(edit self, report: Report) -> Set<PackId> {
   if not has_any_met { return Set() }
 
   var reached = Set<PackId>()
+  spec before = self
   for pack in missed {
+    invariant every other: PackId {
+      if missed.has(other) and not _rest.has(other) {
+        reached.has(other) == (before.count(other) + 1 >= limit)
+          and @count(other) == if reached.has(other) { 0 } else { before.count(other) + 1 }
+      } else {
+        not reached.has(other) and @count(other) == before.count(other)
+      }
+    }
+
     count = @count(pack) + 1
     if count < limit {
       @counts[pack] = u8(count)

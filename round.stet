@@ -84,7 +84,10 @@ pub fn Round.run(self, known_packs: [PackId], timing: Timing) -> Set<PackId> {
   }
 
   // It says nothing, and hears nothing, in the name of another round.
-  claim every Link.send(message) returned _ { message.step == @step }
+  claim every Link.send(message) returned _ {
+    message.step == @step and @look.get(message.pack) == message.levels
+  }
+
   claim every Round.listen(round) returned _ { round.step == @step }
 
   // The time counts from the round's first look at the clock, which is before anything is sent.
