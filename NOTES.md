@@ -34,7 +34,7 @@ Packs that are aside or in doubt
 - Setting packs aside sends nothing, uses no batch number and puts no pack in doubt. Doing it twice is harmless.
 - A cue may name a pack that's aside, and is refused for the same reasons as any other. That pack is uncertain and skipped, never missed. The rig keeps its new levels if the cue is committed, as it is when it names no pack in service.
 - A pack is in doubt while its latest outcome is uncertain. A dropped call puts in doubt each pack that it names and that hadn't confirmed the ending. Doubt alone doesn't take a pack out of service.
-- A new rig has no pack aside or in doubt.
+- A new rig has no pack in doubt.
 
 Catching up
 - A catch-up names any packs of the rig, and takes the next batch number, even if it names none. It sends each a rollback with the levels that the rig holds, with no prepare, and runs like a cue's last round. The rig's levels don't change.
@@ -44,5 +44,5 @@ Catching up
 The limit on misses
 - The limit is from 1 to 255, or none, which is the default. Setting it, even to what it was, zeroes every pack's count.
 - A pack's count goes up by one when it misses a prepare deadline, and back to zero when it meets one or is caught up.
-- A pack whose count reaches the limit is set aside as that cue ends, so it's still sent that cue's rollback. The cue stays aborted, and isn't retried.
+- A pack whose count reaches the limit is set aside as that cue ends, so it's still sent that cue's rollback.
 - A dropped cue changes no count, in whichever round it's dropped. Nor does a cue whose prepare no pack acknowledged in time, so one that names only dead packs never sets them aside.
