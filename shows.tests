@@ -1,7 +1,6 @@
 // Runs generated shows that set packs aside and catch them up. On a sound network, each call is
 // compared with a plain model. On a bad one, the rules that must always hold are checked.
 
-import arrays
 import sim
 import tasks
 import ./batch { CatchUpOutcome, CatchUpReport, Outcome, Report }
@@ -47,7 +46,9 @@ type Show = List<Action> where it.size <= 16
 
 // Most generated calls are dropped or leave a pack out, so these are what builds up the counts.
 fn full_call(healths: [Health; 3]) -> Call {
-  Call { roles: arrays.map(healths, health => Role { health }) }
+  var roles = [Role {}; 3]
+  for at, health in healths { roles[at].health = health }
+  Call { roles }
 }
 
 fn Call.named(self) -> List<PackId> { ids.filter(id => not @roles[id].is_left_out) }
