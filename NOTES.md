@@ -1,17 +1,18 @@
 # Notes
 
 ## Open questions about the spec
-- **Does a pack stay aside once a broken `Link` has closed the rig?** The broken call sends it nothing. But the console then needs a new rig, and a new rig has no pack aside. So the console has to save which packs are aside before each call, and set them aside again. The alternative is a rig that survives a broken `Link`.
-- **Should a console that stalls count against its packs?** An answer counts from when it's read. So if the console reads one acknowledgment and then stalls past the deadline, all the other packs have missed it, and a limit of 1 sets them aside. The only cues that are let off are a dropped one and one that no pack acknowledged. The alternative is also to let off a cue that most of its packs missed.
+- **Should "changes only" trust the look that a new rig is given?** A cue leaves alone a pack that "already shows" its levels, and the rig only knows that of a pack that has confirmed them. So a pack that's in doubt, or that no batch has named yet, is sent the cue as usual, and aborts it if it's dead. Trusting the look would save the first cue's messages. But it would break rule 6, and the cue that puts the stage right after a broken `Link` would send nothing.
 
 ## What must always hold
 1. Among the packs in service, a cue is all or none. When a batch ends, no pack that confirmed an outcome shows new levels while another shows old ones.
-2. A cue is committed exactly when every pack in service that it names acknowledged its prepare message in time. Otherwise it's aborted, the report names just those that didn't, and every pack in service that it names is told to restore its old levels.
-3. A pack is reported as committed, rolled back or caught up only if it said so. One that never answered is uncertain.
+2. The packs that take part in a cue are those in service that it names and doesn't leave alone. It's committed exactly when they all acknowledged its prepare message in time. Otherwise it's aborted, the report names just those that didn't, and every pack that takes part is told to restore its old levels.
+3. A pack is reported as committed, rolled back or caught up only if it said so. One that never answered is uncertain, unless the cue left it alone.
 4. Batch numbers only increase, and a reply that carries another batch's number changes nothing.
 5. Every level that's sent is between 0 and 255, and is one that the console asked for.
 6. A pack that isn't in doubt last confirmed exactly the levels that the rig holds for it, unless no batch has named it yet.
 7. A pack that's aside is sent nothing but a catch-up that names it, even after a drop or a broken link, and returns to service only by confirming one.
+8. A cue leaves a pack alone only while "changes only" is on, and only if the pack last confirmed the very levels that the cue asks of it. That pack is sent nothing in that batch, even after a drop or a broken link.
+9. A committed cue leaves the rig holding the same levels, whether "changes only" is on or off.
 
 ## Other rules
 Rounds
@@ -33,8 +34,15 @@ Cues
 Packs that are aside or in doubt
 - Setting packs aside sends nothing, uses no batch number and puts no pack in doubt. Doing it twice is harmless.
 - A cue may name a pack that's aside, and is refused for the same reasons as any other. That pack is uncertain and skipped, never missed. The rig keeps its new levels if the cue is committed, as it is when it names no pack in service.
-- A pack is in doubt while its latest outcome is uncertain. A dropped call puts in doubt each pack that it names and that hadn't confirmed the ending. Doubt alone doesn't take a pack out of service.
-- A new rig has no pack in doubt.
+- A pack is in doubt while its latest outcome is uncertain. A dropped call puts in doubt each pack that it names and that hadn't confirmed the ending, except one that it left alone. Doubt alone doesn't take a pack out of service.
+- A new rig has no pack aside or in doubt. That goes for the one that replaces a rig which a broken `Link` has closed, so the console sets its packs aside again.
+
+Changes only
+- A new rig has it off. Switching it sends nothing and changes nothing else.
+- While it's on, a cue leaves alone each pack in service whose levels it wouldn't change, unless that pack is in doubt or no batch of this rig has named it yet. What a pack confirmed while it was off counts too.
+- A pack that's left alone isn't waited for, and its outcome is unchanged, whether the batch is committed or aborted. It's never missed or skipped.
+- The packs that take part are sent all of their levels. If there are none, the batch is committed, and still takes a number.
+- A pack that's aside is skipped, and a catch-up is sent, even if the pack's levels stay the same.
 
 Catching up
 - A catch-up names any packs of the rig, and takes the next batch number, even if it names none. It sends each a rollback with the levels that the rig holds, with no prepare, and runs like a cue's last round. The rig's levels don't change.
@@ -44,5 +52,7 @@ Catching up
 The limit on misses
 - The limit is from 1 to 255, or none, which is the default. Setting it, even to what it was, zeroes every pack's count.
 - A pack's count goes up by one when it misses a prepare deadline, and back to zero when it meets one or is caught up.
+- A console that stalls past the deadline counts a miss against each pack whose acknowledgment it hadn't read.
+- A pack that a cue leaves alone keeps its count, and doesn't count as having acknowledged the prepare.
 - A pack whose count reaches the limit is set aside as that cue ends, so it's still sent that cue's rollback.
-- A dropped cue changes no count, in whichever round it's dropped. Nor does a cue whose prepare no pack acknowledged in time, so one that names only dead packs never sets them aside.
+- A dropped cue changes no count, in whichever round it's dropped. Nor does a cue whose prepare no pack acknowledged in time, so one in which only dead packs take part never sets them aside.
