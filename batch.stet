@@ -9,8 +9,9 @@ import ./round { Round, Timing }
 pub type Decision = committed | aborted(missed: Set<PackId>)
 
 // A committed pack shows the new levels, and one that rolled back shows the old ones. An uncertain
-// pack didn't confirm either, and may show anything that it was ever sent.
-pub type Outcome = committed | rolled_back | uncertain
+// pack didn't confirm either, and may show anything that it was ever sent. An unchanged one
+// was sent nothing, since it had already confirmed the levels that the cue asked of it.
+pub type Outcome = committed | rolled_back | uncertain | unchanged
 
 // How a cue ended.
 pub data Report {
@@ -55,14 +56,15 @@ pub fn Staged.commit(take self, known_packs: [PackId], timing: Timing) -> Report
 
   Staged { number, change, .. } = take self
   ending = Round { batch: number, step: :commit, look: change.new_look }
-  finish(ending, :committed, change.skipped, known_packs, timing)
+  finish(ending, :committed, change.skipped, change.unchanged, known_packs, timing)
 }
 
-// Every pack in service is told, since one that didn't answer may still have applied its levels.
+// Every pack that takes part is told, since one that didn't answer may still have applied its
+// levels.
 pub fn Staged.abort(take self, known_packs: [PackId], timing: Timing) -> Report {
   Staged { number, change, missed } = take self
   ending = Round { batch: number, step: :roll_back, look: change.old_look }
-  finish(ending, :aborted(missed), change.skipped, known_packs, timing)
+  finish(ending, :aborted(missed), change.skipped, change.unchanged, known_packs, timing)
 }
 
 // Brings each pack to its levels in `look`. A pack obeys a rollback even if it never had a prepare.
@@ -88,12 +90,14 @@ fn finish(
   ending: Round,
   take decision: Decision,
   skipped: Look,
+  unchanged: Set<PackId>,
   known_packs: [PackId],
   timing: Timing,
 ) -> Report {
   silent = run_ending(ending, known_packs, timing)
   confirmed: Outcome = if decision is :committed { :committed } else { :rolled_back }
-  outcomes = list_outcomes(ending.look, silent, confirmed, skipped)
+  var outcomes = list_outcomes(ending.look, silent, confirmed, skipped)
+  for pack in unchanged { outcomes[pack] = :unchanged }
   Report { batch: ending.batch, decision, outcomes, skipped: Set.of(skipped.keys()) }
 }
 

@@ -20,7 +20,11 @@ pub type Rig {
   timing: Timing,
   aside: Set<PackId> = Set(),
   in_doubt: Set<PackId> = Set(),
+  // The packs that last confirmed their levels in `look`. A pack that no batch has named yet may
+  // show anything, so it's neither settled nor in doubt.
+  settled: Set<PackId> = Set(),
   misses: Misses = Misses(none),
+  is_changes_only: Bool = false,
 }
   claim every method { @last_batch >= old @last_batch and @timing == old @timing }
   claim every method except [set_miss_limit] { @misses.limit == old @misses.limit }
@@ -81,8 +85,13 @@ export fn Rig.set_miss_limit(edit self, limit: MissLimit?) {
   @misses = Misses(limit)
 }
 
-// Runs a cue as one batch, which is committed if every pack in service that it names prepares in
-// time, and is otherwise aborted. Channels that it leaves out keep their levels.
+// While this is on, a cue leaves alone each pack in service that last confirmed the very levels
+// that the cue asks of it. Such a pack is sent nothing, so nothing shows that it's still alive.
+export fn Rig.set_changes_only(edit self, is_on: Bool) { @is_changes_only = is_on }
+
+// Runs a cue as one batch. The packs in service that it names take part, unless it leaves them
+// alone. It's committed if they all prepare in time, and is otherwise aborted. Channels that it
+// leaves out keep their levels.
 export fn Rig.run(edit self, cue: Cue) waits -> Report fails Refusal {
   // A cue is refused only if it doesn't fit the rig, or the numbers have run out.
   claim succeeds == (look.fits(cue, old @look) and old @last_batch < u64.max_value())
@@ -241,7 +250,7 @@ export fn Rig.run(edit self, cue: Cue) waits -> Report fails Refusal {
       match outcome {
         :committed => has_confirmed(pack, result.batch, :commit)
         :rolled_back => has_confirmed(pack, result.batch, :roll_back)
-        :uncertain => true
+        :uncertain | :unchanged => true
       }
     }
   }
@@ -324,7 +333,7 @@ export fn Rig.run(edit self, cue: Cue) waits -> Report fails Refusal {
 
   claim LastWords.new.calls.size == LastWords.withdraw.calls.size
 
-  change = look.plan(@look, cue, @aside)
+  change = look.plan(@look, cue, @aside, if @is_changes_only { @settled } else { Set() })
   @last_batch = @last_batch.checked_add(1) else fail Refusal.out_of_batch_numbers
 
   known_packs = @look.keys()
@@ -343,7 +352,7 @@ export fn Rig.run(edit self, cue: Cue) waits -> Report fails Refusal {
   }
 
   // A dropped call gets here too, since a cancel only ends its waits.
-  update_doubt(edit @in_doubt, report.outcomes)
+  update_doubt(edit @in_doubt, edit @settled, report.outcomes)
 
   // This comes after the last wait, so that a cue changes no count wherever it's dropped.
   if not round.is_canceled() {
@@ -354,7 +363,11 @@ export fn Rig.run(edit self, cue: Cue) waits -> Report fails Refusal {
   report
 }
 
-fn update_doubt(edit in_doubt: Set<PackId>, outcomes: Map<PackId, Outcome>) {
+fn update_doubt(
+  edit in_doubt: Set<PackId>,
+  edit settled: Set<PackId>,
+  outcomes: Map<PackId, Outcome>,
+) {
   claim every pack: PackId {
     in_doubt.has(pack)
       == if outcomes.has(pack) {
@@ -365,7 +378,17 @@ fn update_doubt(edit in_doubt: Set<PackId>, outcomes: Map<PackId, Outcome>) {
   }
 
   for pack, outcome in outcomes {
-    if outcome is :uncertain { in_doubt.add(pack) } else { in_doubt.swap_remove(pack) }
+    match outcome {
+      :committed | :rolled_back => {
+        in_doubt.swap_remove(pack)
+        settled.add(pack)
+      }
+      :uncertain => {
+        in_doubt.add(pack)
+        settled.swap_remove(pack)
+      }
+      :unchanged => {}
+    }
   }
 }
 
@@ -463,9 +486,13 @@ export fn Rig.catch_up(edit self, packs: Set<PackId>) waits -> CatchUpReport fai
       :caught_up => {
         @aside.swap_remove(pack)
         @in_doubt.swap_remove(pack)
+        @settled.add(pack)
         @misses.forget(pack)
       }
-      :uncertain => @in_doubt.add(pack)
+      :uncertain => {
+        @in_doubt.add(pack)
+        @settled.swap_remove(pack)
+      }
     }
   }
 

@@ -30,9 +30,10 @@ Refusal is Shown {
   }
 }
 
-// The whole levels of the packs in service that a cue names, without the cue and with it. `skipped`
-// has the new levels of those that are aside, which are kept but not sent.
-pub data Change { old_look: Look, new_look: Look, skipped: Look }
+// The whole levels of the packs that take part in a cue, without the cue and with it. `skipped` has
+// the new levels of those that are aside, which are kept but not sent. `unchanged` has those that
+// it leaves alone.
+pub data Change { old_look: Look, new_look: Look, skipped: Look, unchanged: Set<PackId> }
 
 // The cue names this pack, and it's in service.
 pub spec fn takes_part(pack: PackId, cue: Cue, aside: Set<PackId>) -> Bool {
@@ -62,7 +63,10 @@ pub spec fn is_asked_for(levels: [Level], pack: PackId, cue: Cue, current: Look)
     and is_set(levels, earlier, settings)
 }
 
-pub fn plan(current: Look, cue: Cue, aside: Set<PackId>) -> Change fails Refusal {
+// A pack in `trusted` is taken to show its levels in `current`, and is left alone if the cue asks
+// for just those.
+pub fn plan(current: Look, cue: Cue, aside: Set<PackId>, trusted: Set<PackId> = Set()) -> Change
+    fails Refusal {
   claim succeeds == fits(cue, current)
   claim if fails Refusal.unknown_pack(pack) { cue.has(pack) and not current.has(pack) }
   claim if fails Refusal.unknown_channel(pack, channel) {
@@ -94,12 +98,14 @@ pub fn plan(current: Look, cue: Cue, aside: Set<PackId>) -> Change fails Refusal
     every pack, levels in result.skipped { is_asked_for(levels, pack, cue, current) }
   }
 
-  var change = Change { old_look: Map(), new_look: Map(), skipped: Map() }
+  var change = Change { old_look: Map(), new_look: Map(), skipped: Map(), unchanged: Set() }
   for pack, settings in cue {
     levels = current.get(pack) else fail :unknown_pack(pack)
     changed = with_settings(pack, levels, settings)
     if aside.has(pack) {
       change.skipped[pack] = changed
+    } else if trusted.has(pack) and changed == levels {
+      change.unchanged.add(pack)
     } else {
       change.new_look[pack] = changed
       change.old_look[pack] = levels

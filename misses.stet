@@ -43,14 +43,14 @@ pub fn Misses.record(edit self, report: Report) -> Set<PackId> {
   missed: Set<PackId> = if report.decision is :aborted(packs) { packs } else { Set() }
 
   var has_any_met = false
-  for pack, _ in report.outcomes {
+  for pack, outcome in report.outcomes {
     invariant if has_any_met { is_counted }
     invariant every other: PackId {
       @count(other)
         == if has_met(report, other) and not _rest.has(other) { 0 } else { (old self).count(other) }
     }
 
-    if report.skipped.has(pack) or missed.has(pack) { continue }
+    if outcome is :unchanged or report.skipped.has(pack) or missed.has(pack) { continue }
     has_any_met = true
     @forget(pack)
   }
