@@ -88,6 +88,23 @@ test "whichever call breaks in a cue, a pack that's aside is sent nothing" {
   expect Link.send.calls.all(call => call.args.message.pack != 2)
 }
 
+test "whichever call breaks in a cue, a pack that's left alone is sent nothing" {
+  set_up(0, is_third_mute: false)
+  good_calls = each(0..8)
+  expect tasks.isolated(() => {
+    var rig = Rig(Map.of(ids, id => (id, [0, Level(id)])), 0, timing)
+    rig.set_changes_only(true)
+    _ = rig.catch_up(Set.of(ids))
+    Theater.break_after(good_calls)
+    rig.run(Map.of(ids, id => (id, Map.of_pairs([(0, if id == 2 { 0 } else { 9 })]))))
+  }) fails tasks.StopReport { .. }
+
+  idle_for(10ms)
+  level: Level = if good_calls < 4 { 0 } else { 9 }
+  expect ids.map(id => Theater.pack(id).levels) == [[level, 1], [0, 2], [level, 3]]
+  expect Link.send.calls.all(call => call.args.message.batch == 1 or call.args.message.pack != 2)
+}
+
 test "whichever call breaks in a catch-up, just its own packs are sent the rig's levels" {
   last_batch = each(last_batches)
   set_up(last_batch, is_third_mute: false)

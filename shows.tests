@@ -1,16 +1,26 @@
-// Runs generated shows that set packs aside and catch them up. On a sound network, each call is
-// compared with a plain model. On a bad one, the rules that must always hold are checked.
+// Runs generated shows that set packs aside, catch them up and leave them alone. On a sound
+// network, each call is compared with a plain model. On a bad one, the rules that must always hold
+// are checked.
 
 import sim
 import tasks
 import ./batch { CatchUpOutcome, CatchUpReport, Outcome, Report }
 import ./dimmer { Rig }
-import ./link { Link, Step }
+import ./link { BatchNumber, Link, Step }
 import ./look { Cue, Level, PackId }
 import ./round { Timing }
 import ./theater { FakeLink, FakeTheater, Pack, Theater, idle_for }
 
-with Theater = FakeTheater(), Link = FakeLink {}
+with Theater = FakeTheater(), Link = FakeLink {}, CueSheet = Holds {}
+
+// Which packs each cue held at their levels, for a check that watches from outside the show.
+type Holds { held: Set<(PackId, BatchNumber)> = Set() }
+
+shared port CueSheet = Holds { hold, is_held }
+
+fn Holds.hold(edit self, id: PackId, batch: BatchNumber) { @held.add((id, batch)) }
+
+fn Holds.is_held(self, id: PackId, batch: BatchNumber) -> Bool { @held.has((id, batch)) }
 
 const timing = Timing { prepare: 50ms, confirm: 100ms, resend: 20ms }
 const ids: List<PackId> = [0, 1, 2]
@@ -30,7 +40,8 @@ table Drop           | time: Duration {
   after_the_deadline | 60ms
 }
 
-data Role { is_left_out: Bool = false, health: Health = :healthy }
+// A cue asks a pack that's `is_held` for the level that the rig already holds.
+data Role { is_left_out: Bool = false, is_held: Bool = false, health: Health = :healthy }
 data Call { roles: [Role; 3], drop: Drop? = none }
 type Limit = u8 where 1 <= it <= 3
 type Seat = PackId where it <= 2
@@ -38,16 +49,18 @@ type Seat = PackId where it <= 2
 type Action =
   | cue(Call)
   | full_cue([Health; 3])
+  | whole_look(is_held: [Bool; 3], healths: [Health; 3])
   | catch_up(Call)
   | set_aside(Seat)
   | set_limit(Limit?)
+  | set_changes_only(Bool)
 
 type Show = List<Action> where it.size <= 16
 
 // Most generated calls are dropped or leave a pack out, so these are what builds up the counts.
-fn full_call(healths: [Health; 3]) -> Call {
+fn full_call(healths: [Health; 3], is_held: [Bool; 3] = [false; 3]) -> Call {
   var roles = [Role {}; 3]
-  for at, health in healths { roles[at].health = health }
+  for at, health in healths { roles[at] = Role { is_held: is_held[at], health } }
   Call { roles }
 }
 
@@ -65,10 +78,15 @@ fn Call.set_healths(self) {
   }
 }
 
-// Each cue sets its packs' one channel to its own batch number.
+// Each cue sets its packs' one channel to its own batch number, unless they're held.
 fn Call.run_cue(self, edit rig: Rig) -> Report {
   @set_healths()
-  cue: Cue = Map.of(@named(), id => (id, Map.of_pairs([(0, Level(rig.last_batch() + 1))])))
+  var cue: Cue = Map()
+  for id in @named() {
+    level = if @roles[id].is_held { rig.look()[id][0] } else { Level(rig.last_batch() + 1) }
+    cue[id] = Map.of_pairs([(0, level)])
+  }
+
   tasks.limit_waits(@time_allowed(), () => rig.run(cue))
 }
 
@@ -77,10 +95,11 @@ fn Call.catch_up(self, edit rig: Rig) -> CatchUpReport {
   tasks.limit_waits(@time_allowed(), () => rig.catch_up(Set.of(@named())))
 }
 
-fn new_rig(limit: Limit?) -> Rig {
+fn new_rig(limit: Limit?, is_changes_only: Bool) -> Rig {
   for id in ids { Theater.install(id, Pack { levels: [0], is_eager: id != 1 }) }
   var rig = Rig(Map.of(ids, id => (id, [0])), 0, timing)
   rig.set_miss_limit(limit)
+  rig.set_changes_only(is_changes_only)
   rig
 }
 
@@ -88,16 +107,27 @@ data ModelPack {
   level: Level = 0,
   is_aside: Bool = false,
   is_in_doubt: Bool = false,
+  has_been_named: Bool = false,
   count: Int = 0,
 }
 
-data Model { packs: [ModelPack; 3] = [ModelPack {}; 3], batch: u64 = 0, limit: Limit? }
+data Model {
+  packs: [ModelPack; 3] = [ModelPack {}; 3],
+  batch: u64 = 0,
+  limit: Limit?,
+  is_changes_only: Bool,
+}
+
+fn ModelPack.is_known(self) -> Bool { @has_been_named and not @is_in_doubt }
 
 fn Model.cue(edit self, call: Call) -> Report {
   @batch += 1
   dropped_at = call.time_allowed()
   skipped = call.named().filter(id => @packs[id].is_aside)
-  asked = call.named().filter(id => not skipped.has(id))
+  in_service = call.named().filter(id => not skipped.has(id))
+  unchanged =
+    in_service.filter(id => @is_changes_only and call.roles[id].is_held and @packs[id].is_known())
+  asked = in_service.filter(id => not unchanged.has(id))
   met = asked.filter(id => call.roles[id].health.hears_prepare and 2ms < dropped_at)
   missed = asked.filter(id => not met.has(id))
   decided_at = if missed.is_empty() { 2ms } else { timing.prepare }
@@ -114,9 +144,15 @@ fn Model.cue(edit self, call: Call) -> Report {
 
   ending: Outcome = if missed.is_empty() { :committed } else { :rolled_back }
   for id in call.named() {
+    @packs[id].has_been_named = true
+    if unchanged.has(id) {
+      report.outcomes[id] = :unchanged
+      continue
+    }
+
     report.outcomes[id] = if confirmed.has(id) { ending } else { :uncertain }
     @packs[id].is_in_doubt = not confirmed.has(id)
-    if missed.is_empty() { @packs[id].level = Level(@batch) }
+    if missed.is_empty() and not call.roles[id].is_held { @packs[id].level = Level(@batch) }
   }
 
   if is_dropped or met.is_empty() { return report }
@@ -144,6 +180,8 @@ fn Model.catch_up(edit self, call: Call) -> CatchUpReport {
       outcomes[id] = :uncertain
       @packs[id].is_in_doubt = true
     }
+
+    @packs[id].has_been_named = true
   }
 
   CatchUpReport { batch: @batch, outcomes }
@@ -151,15 +189,20 @@ fn Model.catch_up(edit self, call: Call) -> CatchUpReport {
 
 test "on a sound network, every report and standing agrees with a plain model" (
   limit: Limit?,
+  is_changes_only: Bool,
   show: Show,
 ) {
   sim.set_max_delay(0ms)
-  var rig = new_rig(limit), model = Model { limit }
+  var rig = new_rig(limit, is_changes_only), model = Model { limit, is_changes_only }
   for action in show {
     match action {
       :cue(call) => expect call.run_cue(edit rig) == model.cue(call)
       :full_cue(healths) =>
         expect full_call(healths).run_cue(edit rig) == model.cue(full_call(healths))
+      :whole_look(is_held, healths) => {
+        call = full_call(healths, is_held)
+        expect call.run_cue(edit rig) == model.cue(call)
+      }
       :catch_up(call) => expect call.catch_up(edit rig) == model.catch_up(call)
       :set_aside(id) => {
         rig.set_aside(Set.of([id]))
@@ -169,6 +212,10 @@ test "on a sound network, every report and standing agrees with a plain model" (
         rig.set_miss_limit(new_limit)
         model.limit = new_limit
         for id in ids { model.packs[id].count = 0 }
+      }
+      :set_changes_only(is_on) => {
+        rig.set_changes_only(is_on)
+        model.is_changes_only = is_on
       }
     }
 
@@ -180,9 +227,11 @@ test "on a sound network, every report and standing agrees with a plain model" (
   }
 }
 
-// Two packs that have both carried out the end of a batch both show its levels, or neither does.
+// Two packs that a batch moves, and that have both carried out its end, both show its levels, or
+// neither does.
 fn is_all_or_none() -> Bool {
-  settled = ids.map(id => Theater.pack(id)).filter(pack => pack.step is not :prepare)
+  moved = ids.filter(id => not CueSheet.is_held(id, Theater.pack(id).batch))
+  settled = moved.map(id => Theater.pack(id)).filter(pack => pack.step is not :prepare)
   settled.all(a => settled.all(b => {
     a.batch != b.batch or (a.levels[0] == a.batch) == (b.levels[0] == b.batch)
   }))
@@ -194,17 +243,34 @@ fn expect_no_surprises(rig: Rig) {
   }
 }
 
-fn play_by_the_rules(limit: Limit?, show: [Action]) {
-  var rig = new_rig(limit)
+// A pack that's left alone was sent nothing, and really shows what the cue asked of it.
+fn Call.watch_cue(self, edit rig: Rig) {
+  (held, sent_before) = (rig.look(), Link.send.calls.size)
+  for id in ids {
+    if @roles[id].is_held { CueSheet.hold(id, rig.last_batch() + 1) }
+  }
+
+  for id, outcome in @run_cue(edit rig).outcomes {
+    if outcome is :unchanged {
+      expect @roles[id].is_held and Theater.pack(id).levels == held[id]
+      expect Link.send.calls[sent_before..].all(call => call.args.message.pack != id)
+    }
+  }
+}
+
+fn play_by_the_rules(limit: Limit?, is_changes_only: Bool, show: [Action]) {
+  var rig = new_rig(limit, is_changes_only)
   always(is_all_or_none, () => {
     for action in show {
       (was_aside, sent_before) = (rig.aside(), Link.send.calls.size)
       match action {
-        :cue(call) => _ = call.run_cue(edit rig)
-        :full_cue(healths) => _ = full_call(healths).run_cue(edit rig)
+        :cue(call) => call.watch_cue(edit rig)
+        :full_cue(healths) => full_call(healths).watch_cue(edit rig)
+        :whole_look(is_held, healths) => full_call(healths, is_held).watch_cue(edit rig)
         :catch_up(call) => _ = call.catch_up(edit rig)
         :set_aside(id) => rig.set_aside(Set.of([id]))
         :set_limit(new_limit) => rig.set_miss_limit(new_limit)
+        :set_changes_only(is_on) => rig.set_changes_only(is_on)
       }
 
       sent_to = Link.send.calls[sent_before..].map(call => call.args.message.pack)
@@ -225,17 +291,29 @@ fn play_by_the_rules(limit: Limit?, show: [Action]) {
   })
 }
 
-test "on a rough network, any show keeps the rules about doubt and packs that are aside" (
+test "on a rough network, any show keeps the rules about doubt and packs that are aside or left alone" (
   limit: Limit?,
+  is_changes_only: Bool,
   show: Show,
 ) {
   Theater.roughen()
-  play_by_the_rules(limit, show)
+  play_by_the_rules(limit, is_changes_only, show)
 }
 
 test "whatever fails as a pack dies, is set aside and comes back, those rules are kept" {
   set_time_limit(120s)
   ailing = Action.full_cue([:healthy, :healthy, each(Health.dead, :misses_prepare)])
   calm = full_call([:healthy; 3])
-  simulate(() => play_by_the_rules(1, [ailing, ailing, :catch_up(calm), :cue(calm)]))
+  simulate(() => play_by_the_rules(1, false, [ailing, ailing, :catch_up(calm), :cue(calm)]))
+}
+
+test "whatever fails as a console sends its whole look, those rules are kept" {
+  set_time_limit(120s)
+  healths = [Health.healthy, :healthy, each(Health.misses_prepare, :misses_ending)]
+  again = Action.whole_look([true; 3], [:healthy; 3])
+  simulate(() => play_by_the_rules(2, true, [
+    again,
+    :whole_look([true, false, false], healths),
+    again,
+  ]))
 }
