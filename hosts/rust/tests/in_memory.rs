@@ -274,3 +274,63 @@ fn the_largest_rig_is_set_aside_and_caught_up_whole() {
     assert!(wires.last_messages() == messages(&packs, 2, Step::RollBack, NEW));
     assert!(standing(&rig) == ([].into(), [].into()));
 }
+
+/// Every pack has confirmed `OLD` as batch 1, and "changes only" is on.
+fn settled_rig(packs: &[u16]) -> Rig {
+    let mut rig = Rig::new(&look(packs, OLD), 0, &TIMING).unwrap();
+    block_on(rig.catch_up(&packs.iter().copied().collect(), &Wires::default())).unwrap();
+    rig.set_changes_only(true).unwrap();
+    rig
+}
+
+/// Names every channel of every pack, but only changes those in `moved`.
+fn whole_look(packs: &[u16], moved: &[u16]) -> BTreeMap<u16, BTreeMap<u16, u8>> {
+    let levels = look(packs, OLD).into_iter().chain(look(moved, NEW));
+    levels.map(|(pack, levels)| (pack, (0..).zip(levels).collect())).collect()
+}
+
+#[test]
+fn moving_one_channel_takes_two_messages_even_on_the_largest_rig() {
+    for last_pack in [47, u16::MAX] {
+        let packs: Vec<u16> = (0..=last_pack).collect();
+        let mut rig = settled_rig(&packs);
+        let wires = Wires { dead: 0..7, ..Wires::default() };
+        let mut report = block_on(rig.run(&whole_look(&packs, &[7]), &wires)).unwrap();
+        assert_eq!(report.decision, Decision::Committed);
+        assert_eq!(report.outcomes.remove(&7), Some(Outcome::Committed));
+        assert!(report.outcomes.into_values().eq(vec![Outcome::Unchanged; packs.len() - 1]));
+        assert_eq!(wires.sent.lock().unwrap().len(), 2);
+        assert_eq!(wires.last_messages(), messages(&[7], 2, Step::Commit, NEW));
+    }
+}
+
+#[test]
+fn neither_a_drop_nor_a_break_sends_anything_to_a_pack_that_is_left_alone() {
+    let (packs, moved) = ([1, 2, 3], [1, 3]);
+    let cases = [(Step::Prepare, Step::RollBack, OLD), (Step::Commit, Step::Commit, NEW)];
+    for (step, ending, level) in cases {
+        let mut rig = settled_rig(&packs);
+        let wires = Wires { unanswered: Some(step), ..Wires::default() };
+        wires.drop_in(step, rig.run(&whole_look(&packs, &moved), &wires));
+        assert_eq!(wires.last_messages(), messages(&moved, 2, ending, level));
+        assert_eq!(rig.in_doubt().unwrap(), moved.into());
+
+        let mut rig = settled_rig(&packs);
+        let wires = Wires { unreadable: Some(step), ..Wires::default() };
+        assert!(block_on(rig.run(&whole_look(&packs, &moved), &wires)).is_err());
+        assert_eq!(wires.last_messages(), messages(&moved, 2, ending, level));
+    }
+}
+
+#[test]
+fn the_first_cue_after_a_broken_link_reaches_every_pack_with_changes_only() {
+    let packs = [1, 2, 3];
+    run_until_broken(&packs, 0, &Wires { unreadable: Some(Step::Commit), ..Wires::default() });
+
+    // The packs were left at `NEW`, which the new rig can't know.
+    let mut rig = Rig::new(&look(&packs, OLD), 1, &TIMING).unwrap();
+    rig.set_changes_only(true).unwrap();
+    let wires = Wires::default();
+    block_on(rig.run(&whole_look(&packs, &[]), &wires)).unwrap();
+    assert_eq!(wires.last_messages(), messages(&packs, 2, Step::Commit, OLD));
+}
