@@ -96,8 +96,7 @@ fn finish(
 ) -> Report {
   silent = run_ending(ending, known_packs, timing)
   confirmed: Outcome = if decision is :committed { :committed } else { :rolled_back }
-  var outcomes = list_outcomes(ending.look, silent, confirmed, skipped)
-  for pack in unchanged { outcomes[pack] = :unchanged }
+  outcomes = list_outcomes(ending.look, silent, confirmed, skipped, unchanged)
   Report { batch: ending.batch, decision, outcomes, skipped: Set.of(skipped.keys()) }
 }
 
@@ -107,10 +106,21 @@ fn list_outcomes(
   silent: Set<PackId>,
   confirmed: Outcome,
   skipped: Look,
+  unchanged: Set<PackId>,
 ) -> Map<PackId, Outcome> {
-  claim every pack: PackId { result.has(pack) == (told.has(pack) or skipped.has(pack)) }
+  claim every pack: PackId {
+    result.has(pack) == (told.has(pack) or skipped.has(pack) or unchanged.has(pack))
+  }
+
   claim every pack, outcome in result {
-    outcome == if silent.has(pack) or skipped.has(pack) { :uncertain } else { confirmed }
+    outcome
+      == if unchanged.has(pack) {
+        :unchanged
+      } else if silent.has(pack) or skipped.has(pack) {
+        :uncertain
+      } else {
+        confirmed
+      }
   }
 
   var outcomes = Map<PackId, Outcome>()
@@ -125,6 +135,16 @@ fn list_outcomes(
     }
 
     outcomes[pack] = :uncertain
+  }
+
+  spec before = outcomes
+  for pack in unchanged {
+    invariant every other: PackId {
+      is_done = unchanged.has(other) and not _rest.has(other)
+      outcomes.get(other) == if is_done { Outcome.unchanged } else { before.get(other) }
+    }
+
+    outcomes[pack] = :unchanged
   }
 
   outcomes

@@ -5,7 +5,7 @@ must not panic
 import ./batch { CatchUpReport, Outcome, Report }
 import ./last_words { LastWords }
 import ./link { BatchNumber, Link, Step, has_confirmed, was_sent }
-import ./look { Cue, Look, PackId, Refusal, takes_part }
+import ./look { Cue, Look, PackId, Refusal }
 import ./misses { MissLimit, Misses, has_met, has_missed }
 import ./round { Timing, has_confirmed_within, has_waited_out }
 
@@ -28,16 +28,29 @@ pub type Rig {
 }
   claim every method { @last_batch >= old @last_batch and @timing == old @timing }
   claim every method except [set_miss_limit] { @misses.limit == old @misses.limit }
+  claim every method except [set_changes_only] { @is_changes_only == old @is_changes_only }
+  claim every pack in @settled { not @in_doubt.has(pack) }
   claim every method except [catch_up] {
     every pack in old @aside { @aside.has(pack) }
   }
+
+spec fn Rig.leaves_alone(self, pack: PackId, cue: Cue) -> Bool {
+  @is_changes_only
+    and not @aside.has(pack)
+    and @settled.has(pack)
+    and look.is_kept(pack, cue, @look)
+}
+
+spec fn Rig.takes_part(self, pack: PackId, cue: Cue) -> Bool {
+  cue.has(pack) and not @aside.has(pack) and not @leaves_alone(pack, cue)
+}
 
 // `look` has every pack, with the levels to go back to if its first batch is aborted. `last_batch`
 // is at least the highest batch number that the packs may have heard, or 0 if they've heard none.
 export fn Rig.new(take look: Look, last_batch: BatchNumber, timing: Timing) -> Rig {
   claim identical(result.look(), look) and result.last_batch() == last_batch
   claim result.timing == timing and result.aside().is_empty() and result.in_doubt().is_empty()
-  claim result.misses.limit is none
+  claim result.misses.limit is none and result.settled.is_empty() and not result.is_changes_only
 
   Rig { look, last_batch, timing }
 }
@@ -87,7 +100,11 @@ export fn Rig.set_miss_limit(edit self, limit: MissLimit?) {
 
 // While this is on, a cue leaves alone each pack in service that last confirmed the very levels
 // that the cue asks of it. Such a pack is sent nothing, so nothing shows that it's still alive.
-export fn Rig.set_changes_only(edit self, is_on: Bool) { @is_changes_only = is_on }
+export fn Rig.set_changes_only(edit self, is_on: Bool) {
+  claim identical(self, Rig { ..old self, is_changes_only: is_on })
+
+  @is_changes_only = is_on
+}
 
 // Runs a cue as one batch. The packs in service that it names take part, unless it leaves them
 // alone. It's committed if they all prepare in time, and is otherwise aborted. Channels that it
@@ -113,7 +130,8 @@ export fn Rig.run(edit self, cue: Cue) waits -> Report fails Refusal {
     result.batch == old @last_batch + 1 and @last_batch == result.batch
   }
 
-  // The rig remembers all of a committed cue, and nothing of an aborted one.
+  // The rig remembers all of a committed cue, and nothing of an aborted one. That doesn't depend on
+  // which packs it left alone.
   claim every pack: PackId {
     if succeeds and result.decision is :committed and cue.has(pack) {
       @look.get(pack) is some(levels) and look.is_asked_for(levels, pack, cue, old @look)
@@ -129,7 +147,8 @@ export fn Rig.run(edit self, cue: Cue) waits -> Report fails Refusal {
 
   claim if succeeds {
     every _, outcome in result.outcomes {
-      outcome is :uncertain or (outcome is :committed) == (result.decision is :committed)
+      outcome is :uncertain | :unchanged
+        or (outcome is :committed) == (result.decision is :committed)
     }
   }
 
@@ -142,6 +161,31 @@ export fn Rig.run(edit self, cue: Cue) waits -> Report fails Refusal {
 
   claim if succeeds {
     every pack in result.skipped { result.outcomes.get(pack) == Outcome.uncertain }
+  }
+
+  // A pack is unchanged exactly when it's left alone, however the batch ends.
+  claim if succeeds {
+    every pack, outcome in result.outcomes {
+      (outcome is :unchanged) == (old self).leaves_alone(pack, cue)
+    }
+  }
+
+  // Such a pack is never one that the cue moves or that's in doubt, and nothing happens to it.
+  claim if succeeds {
+    every pack, outcome in result.outcomes {
+      if outcome is :unchanged {
+        @is_changes_only
+          and @look.get(pack) == (old @look).get(pack)
+          and not (old @in_doubt).has(pack)
+          and not @in_doubt.has(pack)
+          and not @aside.has(pack)
+          and @misses.count(pack) == (old @misses).count(pack)
+      }
+    }
+  }
+
+  claim if succeeds {
+    every Link.send(message) returned _ { result.outcomes.get(message.pack) != Outcome.unchanged }
   }
 
   // The report names every pack that the cue sets aside.
@@ -170,17 +214,17 @@ export fn Rig.run(edit self, cue: Cue) waits -> Report fails Refusal {
     }
   }
 
-  // However it counts, a cue never loses a pack that answered in time, nor all of its packs at
-  // once.
+  // However it counts, a cue never loses a pack that answered in time, nor all that took part
+  // at once.
   claim if succeeds {
     every pack in result.newly_aside {
-      takes_part(pack, cue, old @aside)
+      (old self).takes_part(pack, cue)
         and not has_confirmed_within(pack, result.batch, :prepare, old @timing.prepare)
     }
   }
 
   claim if succeeds and not result.newly_aside.is_empty() {
-    any pack, _ in cue { not @aside.has(pack) }
+    any pack, _ in cue { (old self).takes_part(pack, cue) and not @aside.has(pack) }
   }
 
   // A pack is in doubt while its latest outcome is uncertain.
@@ -195,14 +239,26 @@ export fn Rig.run(edit self, cue: Cue) waits -> Report fails Refusal {
     }
   }
 
-  // The rig is never wrongly sure of a pack. One that's out of doubt either was so already, at the
-  // same levels, or has confirmed an ending that carried just what the rig now holds.
+  // A pack is settled while its latest outcome is any other.
+  claim if succeeds {
+    every pack: PackId {
+      @settled.has(pack)
+        == if cue.has(pack) { not @in_doubt.has(pack) } else { (old @settled).has(pack) }
+    }
+  }
+
+  // The rig is never wrongly sure of a pack. One that's out of doubt has confirmed an ending that
+  // carried just what the rig now holds, or else was so already, at the same levels. In that case,
+  // the cue left it out, or left it alone on the strength of an earlier confirmation.
   claim if succeeds {
     ending: Step = if result.decision is :committed { :commit } else { :roll_back }
     every pack, levels in @look {
       @in_doubt.has(pack)
         or has_confirmed(pack, result.batch, ending)
-        or (not cue.has(pack) and not (old @in_doubt).has(pack) and (old @look).get(pack) == levels)
+        or ((not cue.has(pack)
+            or ((old @settled).has(pack) and not (old self).takes_part(pack, cue)))
+          and not (old @in_doubt).has(pack)
+          and (old @look).get(pack) == levels)
     }
   }
 
@@ -215,12 +271,12 @@ export fn Rig.run(edit self, cue: Cue) waits -> Report fails Refusal {
   // Every round runs on the rig's own timing.
   claim before round.Round.run(_, _, timing) { timing == old @timing }
 
-  // A batch is committed if every pack in service prepared in time. Otherwise `missed` has exactly
-  // those that didn't, and they were given all of their time.
+  // A batch is committed if every pack that takes part prepared in time. Otherwise `missed` has
+  // exactly those that didn't, and they were given all of their time.
   claim if succeeds {
     every pack: PackId {
       (result.decision is :aborted(missed) and missed.has(pack))
-        == (takes_part(pack, cue, old @aside)
+        == ((old self).takes_part(pack, cue)
           and not has_confirmed_within(pack, result.batch, :prepare, old @timing.prepare))
     }
   }
@@ -229,12 +285,12 @@ export fn Rig.run(edit self, cue: Cue) waits -> Report fails Refusal {
     not missed.is_empty() and has_waited_out(:prepare, old @timing.prepare)
   }
 
-  // A pack in service is uncertain exactly when it didn't confirm the ending, given all of its
+  // A pack that takes part is uncertain exactly when it didn't confirm the ending, given all of its
   // time.
   claim if succeeds {
     ending: Step = if result.decision is :committed { :commit } else { :roll_back }
     every pack, outcome in result.outcomes {
-      if takes_part(pack, cue, old @aside) {
+      if (old self).takes_part(pack, cue) {
         if has_confirmed_within(pack, result.batch, ending, old @timing.confirm) {
           outcome is not :uncertain
         } else {
@@ -244,7 +300,7 @@ export fn Rig.run(edit self, cue: Cue) waits -> Report fails Refusal {
     }
   }
 
-  // An outcome is only reported on the pack's own word, about this very batch.
+  // A commit or a rollback is only reported on the pack's own word, about this very batch.
   claim if succeeds {
     every pack, outcome in result.outcomes {
       match outcome {
@@ -263,11 +319,11 @@ export fn Rig.run(edit self, cue: Cue) waits -> Report fails Refusal {
     }
   }
 
-  // Nobody is told to commit until every pack in service has prepared in time.
+  // Nobody is told to commit until every pack that takes part has prepared in time.
   claim before round.send(message) {
     if message.step is :commit {
       every pack, _ in cue {
-        if takes_part(pack, cue, old @aside) {
+        if (old self).takes_part(pack, cue) {
           has_confirmed(pack, message.batch, :prepare)
             and has_confirmed_within(pack, message.batch, :prepare, old @timing.prepare)
         }
@@ -275,10 +331,10 @@ export fn Rig.run(edit self, cue: Cue) waits -> Report fails Refusal {
     }
   }
 
-  // A message is for a pack in service. It has this batch's number, and the levels that belong to
-  // its step.
+  // A message is for a pack that takes part. It has this batch's number, and the levels that belong
+  // to its step.
   claim before round.send(message) {
-    message.batch == old @last_batch + 1 and takes_part(message.pack, cue, old @aside)
+    message.batch == old @last_batch + 1 and (old self).takes_part(message.pack, cue)
   }
 
   claim before round.send(message) {
@@ -289,11 +345,11 @@ export fn Rig.run(edit self, cue: Cue) waits -> Report fails Refusal {
     }
   }
 
-  // Every pack in service is sent a prepare and the ending that's reported, and none is sent the
-  // other.
+  // Every pack that takes part is sent a prepare and the ending that's reported, and none is sent
+  // the other.
   claim if succeeds {
     every pack, _ in cue {
-      if takes_part(pack, cue, old @aside) {
+      if (old self).takes_part(pack, cue) {
         was_sent(pack, :prepare)
           and was_sent(pack, if result.decision is :committed { :commit } else { :roll_back })
       }
@@ -309,7 +365,7 @@ export fn Rig.run(edit self, cue: Cue) waits -> Report fails Refusal {
   // The last words, which are sent if the `Link` stops the call, keep the same rules.
   claim before LastWords.new(ending) {
     ending.batch == old @last_batch + 1
-      and every pack: PackId { ending.look.has(pack) == takes_part(pack, cue, old @aside) }
+      and every pack: PackId { ending.look.has(pack) == (old self).takes_part(pack, cue) }
   }
 
   claim before LastWords.new(ending) {
@@ -370,10 +426,19 @@ fn update_doubt(
 ) {
   claim every pack: PackId {
     in_doubt.has(pack)
-      == if outcomes.has(pack) {
+      == if outcomes.has(pack) and outcomes.get(pack) != Outcome.unchanged {
         outcomes.get(pack) == Outcome.uncertain
       } else {
         (old in_doubt).has(pack)
+      }
+  }
+
+  claim every pack: PackId {
+    settled.has(pack)
+      == if outcomes.has(pack) and outcomes.get(pack) != Outcome.unchanged {
+        outcomes.get(pack) != Outcome.uncertain
+      } else {
+        (old settled).has(pack)
       }
   }
 
@@ -460,6 +525,13 @@ export fn Rig.catch_up(edit self, packs: Set<PackId>) waits -> CatchUpReport fai
           and @in_doubt.has(pack) == (packs.has(pack) or (old @in_doubt).has(pack))
           and @misses.count(pack) == (old @misses).count(pack)
       }
+    }
+  }
+
+  claim if succeeds {
+    every pack: PackId {
+      @settled.has(pack)
+        == if packs.has(pack) { not @in_doubt.has(pack) } else { (old @settled).has(pack) }
     }
   }
 

@@ -35,11 +35,6 @@ Refusal is Shown {
 // it leaves alone.
 pub data Change { old_look: Look, new_look: Look, skipped: Look, unchanged: Set<PackId> }
 
-// The cue names this pack, and it's in service.
-pub spec fn takes_part(pack: PackId, cue: Cue, aside: Set<PackId>) -> Bool {
-  cue.has(pack) and not aside.has(pack)
-}
-
 // Every pack and channel that the cue names is there.
 pub spec fn fits(cue: Cue, current: Look) -> Bool {
   every pack, settings in cue {
@@ -63,6 +58,11 @@ pub spec fn is_asked_for(levels: [Level], pack: PackId, cue: Cue, current: Look)
     and is_set(levels, earlier, settings)
 }
 
+// The cue names this pack, and asks for just the levels that it has.
+pub spec fn is_kept(pack: PackId, cue: Cue, current: Look) -> Bool {
+  current.get(pack) is some(levels) and is_asked_for(levels, pack, cue, current)
+}
+
 // A pack in `trusted` is taken to show its levels in `current`, and is left alone if the cue asks
 // for just those.
 pub fn plan(current: Look, cue: Cue, aside: Set<PackId>, trusted: Set<PackId> = Set()) -> Change
@@ -80,8 +80,16 @@ pub fn plan(current: Look, cue: Cue, aside: Set<PackId>, trusted: Set<PackId> = 
 
   claim if succeeds {
     every pack: PackId {
-      result.new_look.has(pack) == takes_part(pack, cue, aside)
-        and result.old_look.has(pack) == takes_part(pack, cue, aside)
+      result.unchanged.has(pack)
+        == (not aside.has(pack) and trusted.has(pack) and is_kept(pack, cue, current))
+    }
+  }
+
+  claim if succeeds {
+    every pack: PackId {
+      takes_part = cue.has(pack) and not aside.has(pack) and not result.unchanged.has(pack)
+      result.new_look.has(pack) == takes_part
+        and result.old_look.has(pack) == takes_part
         and result.skipped.has(pack) == (cue.has(pack) and aside.has(pack))
     }
   }
@@ -100,6 +108,15 @@ pub fn plan(current: Look, cue: Cue, aside: Set<PackId>, trusted: Set<PackId> = 
 
   var change = Change { old_look: Map(), new_look: Map(), skipped: Map(), unchanged: Set() }
   for pack, settings in cue {
+    invariant every other: PackId {
+      is_done = cue.has(other) and not _rest.has(other)
+      takes_part = is_done and not aside.has(other) and not change.unchanged.has(other)
+      change.new_look.has(other) == takes_part
+        and change.old_look.has(other) == takes_part
+        and change.skipped.has(other) == (is_done and aside.has(other))
+        and (is_done or not change.unchanged.has(other))
+    }
+
     levels = current.get(pack) else fail :unknown_pack(pack)
     changed = with_settings(pack, levels, settings)
     if aside.has(pack) {
@@ -147,6 +164,7 @@ fn with_settings(pack: PackId, levels: [Level], settings: Map<Channel, Level>) -
     fails Refusal {
   claim succeeds == every channel, _ in settings { channel < levels.size }
   claim if succeeds { is_set(result, levels, settings) }
+  claim if succeeds { (result == levels) == is_set(levels, levels, settings) }
 
   var changed = copy levels
   for channel, level in settings {

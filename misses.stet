@@ -1,6 +1,6 @@
 // Counts the prepare deadlines that each pack misses in a row, to find the ones to set aside.
 
-import ./batch { Report }
+import ./batch { Outcome, Report }
 import ./look { PackId }
 
 pub type MissLimit = u8 where it >= 1
@@ -19,7 +19,10 @@ pub spec fn has_missed(report: Report, pack: PackId) -> Bool {
 }
 
 pub spec fn has_met(report: Report, pack: PackId) -> Bool {
-  report.outcomes.has(pack) and not report.skipped.has(pack) and not has_missed(report, pack)
+  report.outcomes.has(pack)
+    and report.outcomes.get(pack) != Outcome.unchanged
+    and not report.skipped.has(pack)
+    and not has_missed(report, pack)
 }
 
 // Counts one cue, and returns the packs that have reached the limit. Their counts are dropped,
