@@ -5,6 +5,8 @@ One async call runs a cue as a numbered batch. Each pack is sent a prepare messa
 
 A dead pack can be set aside, by the console or after a number of missed deadlines, so that the show goes on without it. The rig keeps the levels that it should show, and a catch-up brings it back at those.
 
+A console that sends its whole look with every cue can switch on "changes only", so that packs which a cue doesn't change are left alone.
+
 ## Try it
 Build the crate, and run the demo, in which one of three simulated packs dies, is set aside and is brought back:
 
@@ -40,8 +42,8 @@ async fn lights_up(link: &impl Link, last_batch: u64) -> Result<(), Box<dyn Erro
 - **Keep `resend` longer than a round trip.** A shorter one sends repeats to packs whose answers are still on the way, and both the packs and your `Link` then have to work through those.
 - **Keep polling the future.** An answer counts from when it's read, so a console that stalls past the prepare deadline aborts the cue. The library drops `receive`'s future whenever it stops waiting, which shouldn't lose a reply.
 - **Across a restart,** batch numbers keep increasing only if you give `Rig::new` a `last_batch` at least as high as any that was used. Save `rig.last_batch()? + 1` before each cue or catch-up. The first number is `last_batch + 1`, so pass 0 for new packs.
-- **Dropping the future** aborts a batch that's still preparing, and sends the rollback once. A commit that has begun stands. The rig stays usable, and `rig.look()` has the levels that now apply. Nothing is confirmed or repeated after a drop, and `rig.in_doubt()` has each of the call's packs that hadn't confirmed the ending. A future that was never polled has done nothing.
-- **An error or a panic in your `Link`** does the same to the batch, but closes the rig, and you don't learn how the batch ended. Make a new rig with the levels that you want and the number that you saved before the call. With a lower number, the broken batch's replies could pass for answers to the new one. A new rig has no pack aside and no limit, so save `rig.aside()` before each call too, and set both again. Then run a cue that names every pack. To avoid all that, treat a message that can't be sent as lost, and return `Ok`.
+- **Dropping the future** aborts a batch that's still preparing, and sends the rollback once. A commit that has begun stands. The rig stays usable, and `rig.look()` has the levels that now apply. Nothing is confirmed or repeated after a drop, and `rig.in_doubt()` has each of the call's packs that hadn't confirmed the ending, except any that it left alone. A future that was never polled has done nothing.
+- **An error or a panic in your `Link`** does the same to the batch, but closes the rig, and you don't learn how the batch ended. Make a new rig with the levels that you want and the number that you saved before the call. With a lower number, the broken batch's replies could pass for answers to the new one. A new rig has no pack aside, no limit and "changes only" off, so save `rig.aside()` before each call too, and set all three again. Then run a cue that names every pack. To avoid all that, treat a message that can't be sent as lost, and return `Ok`.
 
 ## Getting past a dead pack
 ```rust
@@ -58,9 +60,22 @@ let report = rig.catch_up(&rig.aside()?, link).await?;
 println!("{:?}", report.outcomes);
 ```
 
+- **Use a limit of at least 2.** A console that stalls past the deadline counts a miss against each pack whose answer it hadn't read, so with a limit of 1, one stall can set healthy packs aside.
 - **A committed cue may have skipped packs,** or even all of its packs, so show the operator `skipped`.
 - **The cue that sets a pack aside is still aborted.** Run it again if it's still wanted.
 - **A catch-up waits for the whole confirm deadline** if any of its packs is still dead, and no cue can run meanwhile.
+
+## Sending only what changes
+```rust
+rig.set_changes_only(true)?;
+
+// Packs that already show what the cue asks are sent nothing, and are `Outcome::Unchanged`.
+let report = rig.run(&whole_look, link).await?;
+```
+
+- **A pack that's left alone isn't checked, so it can die unnoticed,** or restart and lose its levels. To check on packs, catch them up.
+- **A pack is only left alone at levels that it has confirmed.** One that's in doubt, or that no batch of this rig has named yet, is sent the cue even if its levels stay the same. So a new rig's first cue reaches every pack in service that it names, and a dead pack that's in doubt aborts each cue that names it until it's set aside.
+- **A cue that changes only a dead pack never sets it aside,** since no pack acknowledged the prepare.
 
 NOTES.md has the exact rules, such as which cues count toward the limit.
 
@@ -71,17 +86,17 @@ Every message has all of the pack's levels. `State::obey` in hosts/rust/src/pack
 3. Then reply with the same pack, batch and step, even to a repeat.
 
 ## What's proved
-An answer is *in time* if the library reads it before its round's deadline, and before the call is canceled. A cue's packs are *in service* unless they were aside when it began. For any cue, any timing, and any replies in any order:
+An answer is *in time* if the library reads it before its round's deadline, and before the call is canceled. A cue's packs are *in service* unless they were aside when it began, and those *take part* unless it leaves them alone. For any cue, any timing, and any replies in any order:
 - A report has exactly the cue's packs, and never has one committed beside one that rolled back.
-- No pack is told to commit until all of the cue's packs in service have acknowledged this batch's prepare in time.
+- No pack is told to commit until all the packs that take part have acknowledged this batch's prepare in time.
 - A batch is aborted only if one of those didn't, and only once the deadline has passed or the call is canceled. `missed` names exactly those packs.
-- A pack in service is reported as committed or rolled back exactly when it replied so in time, with this batch's number. So one that never answered is uncertain, and an older reply never stands in for an answer. It's uncertain only after the whole wait, or a cancel.
-- Each of the cue's packs in service is sent a prepare and the ending that's reported, and none is sent the other ending.
+- A pack that takes part is reported as committed or rolled back exactly when it replied so in time, with this batch's number. So one that never answered is uncertain, and an older reply never stands in for an answer. It's uncertain only after the whole wait, or a cancel.
+- Each pack that takes part is sent a prepare and the ending that's reported, and none is sent the other ending.
 - Unless your `Link` breaks, a message isn't repeated once the library has read the pack's answer, or has seen the deadline pass.
 - A prepare or a commit carries the rig's levels with just the cue's changes, and a rollback carries them without. Levels are bytes, so they're between 0 and 255.
 - The rig remembers all of a committed cue, and nothing of an aborted one, even for a pack that's aside. It keeps the timing that it was given, and every round is run with that.
 - Each of a rig's batches has a higher number than the one before, and its messages carry that number.
-- Throughout each round, each of the cue's packs in service has a last message ready in case your `Link` breaks. That's the rollback while the batch is preparing, and after that its ending, with the same number and levels as above.
+- Throughout each round, each pack that takes part has a last message ready in case your `Link` breaks. That's the rollback while the batch is preparing, and after that its ending, with the same number and levels as above.
 - A cue is refused only if it names a pack or a channel that isn't there, or the batch numbers have run out, and the reason that's given is true. Nothing is then sent, and the rig is unchanged.
 - The library's own code doesn't panic.
 
@@ -92,9 +107,16 @@ And of packs that are aside or in doubt:
 - A pack is caught up exactly when it confirmed that batch in time, and is then in service and out of doubt. Otherwise it was given the whole wait, or the call was canceled, and it's in doubt, and aside or not as it was.
 - A pack is in doubt exactly when its latest outcome is uncertain, even if that call was canceled.
 - A call only takes a pack out of doubt if the pack confirmed an ending that carried just the levels that the rig then holds. It never changes a pack's levels in the rig without that, or else putting the pack in doubt.
-- A cue counts toward the limit exactly when there is one, the call wasn't found canceled, and some pack prepared in time. It then adds one for each pack that missed the deadline, and zeroes each that met it. Setting the limit zeroes every count, and being caught up zeroes that pack's.
-- A cue sets aside exactly the packs that reach the limit, and `newly_aside` names them. That's never a pack that prepared in time, and never all of the cue's packs.
+- A cue counts toward the limit exactly when there is one, the call wasn't found canceled, and some pack prepared in time. It then adds one for each pack that missed the deadline, and zeroes each that met it. A pack that's left alone does neither. Setting the limit zeroes every count, and being caught up zeroes that pack's.
+- A cue sets aside exactly the packs that reach the limit, and `newly_aside` names them. That's never a pack that prepared in time, and never all the packs that took part.
 - A set-aside or a catch-up is refused only if it names a pack that isn't there, or a catch-up if the numbers have run out. The reason is true, nothing is sent, and the rig is unchanged.
+
+And of "changes only":
+- A new rig has it off. Only the switch changes it, and that sends nothing and changes nothing else.
+- A cue leaves a pack alone exactly when the switch is on, the pack is in service, and the cue asks for just the levels that the rig holds for it, which the pack confirmed in the last batch that it was sent or skipped in. So with the switch off, every pack in service that the cue names takes part.
+- Such a pack is reported as unchanged, however the batch ends, and no other is. It's sent nothing, and has no last message ready for it. It isn't missed, skipped, set aside or put in doubt, and keeps its levels and its count.
+- A cue in which no pack takes part is committed, and takes a number.
+- What the rig holds after a committed cue follows from the cue and the levels before it, whether the switch is on or off.
 
 The compiler also checks that every staged batch is committed or aborted.
 
@@ -108,6 +130,6 @@ The proofs stop at the `Link`, so "sent" means handed to it. They take the clock
 - How long each wait lasts, and so that a reply which arrives in time is read in time, and that a round ends at its deadline. Also that messages are repeated at the `resend` interval, so that a cue gets over lost packets. Whole cues are compared with a model, on generated timings and losses.
 - That waiting replies are read before a message is repeated, so that healthy packs confirm even on a link that's slow to read, and that a flood of stray replies doesn't stop the repeats.
 - That a call counts as canceled just when it has been. From Rust, you cancel one by dropping its future. Also that a cue looks for a cancel after its last wait, so that it changes no count in whichever round it's dropped.
-- What the packs really show, which depends on their following the rules above. Simulated shows check all-or-none at every step, with slow and silent packs, cancels, and lost, repeated and reordered packets. Those that set packs aside and catch them up also check that each pack that's out of doubt shows the rig's levels, and on a sound network they're compared with a model.
+- What the packs really show, which depends on their following the rules above. Simulated shows check all-or-none at every step, with slow and silent packs, cancels, and lost, repeated and reordered packets. Those that set packs aside, catch them up and leave them alone also check that each pack that's unchanged or out of doubt shows the rig's levels, and on a sound network they're compared with a model.
 - That the rollback gets out when the future is dropped, and that the last messages get out after an error or a panic in your `Link`. The tests break each call of the `Link` in turn, with low and high batch numbers.
 - The Rust console in hosts/rust/, with up to 96 packs of 512 channels over UDP, and the crate with 65,536 packs in memory. The tests include wrong addresses, and a device that answers in other packs' names.
