@@ -113,7 +113,7 @@ And of packs that are aside or in doubt:
 
 And of "changes only":
 - A new rig has it off. Only the switch changes it, and that sends nothing and changes nothing else.
-- A cue leaves a pack alone exactly when the switch is on, the pack is in service, and the cue asks for just the levels that the rig holds for it, which the pack confirmed in the last batch that it was sent or skipped in. So with the switch off, every pack in service that the cue names takes part.
+- A cue leaves a pack alone exactly when the switch is on, the pack is in service, and the cue asks for just the levels that the rig holds for it, provided that the pack has confirmed those and hasn't been in doubt since. So with the switch off, every pack in service that the cue names takes part.
 - Such a pack is reported as unchanged, however the batch ends, and no other is. It's sent nothing, and has no last message ready for it. It isn't missed, skipped, set aside or put in doubt, and keeps its levels and its count.
 - A cue in which no pack takes part is committed, and takes a number.
 - What the rig holds after a committed cue follows from the cue and the levels before it, whether the switch is on or off.
