@@ -86,50 +86,53 @@ Every message has all of the pack's levels. `State::obey` in hosts/rust/src/pack
 3. Then reply with the same pack, batch and step, even to a repeat.
 
 ## What's proved
-An answer is *in time* if the library reads it before its round's deadline, and before the call is canceled. A cue's packs are *in service* unless they were aside when it began, and those *take part* unless it leaves them alone. For any cue, any timing, and any replies in any order:
+A cue has two *rounds*, each with its own deadline: the prepare, and then its *ending*, which is the commit or the rollback. An answer is *in time* if the library reads it before its round's deadline, and before the call is canceled by dropping its future. A cue's packs are *in service* unless they were aside when it began, and those *take part* unless it leaves them alone. A *last message* is one that's held ready during a round, to be sent if your `Link` breaks.
+
+For any cue, any timing, and any replies in any order:
 - A report has exactly the cue's packs, and never has one committed beside one that rolled back.
 - No pack is told to commit until all the packs that take part have acknowledged this batch's prepare in time.
 - A batch is aborted only if one of those didn't, and only once the deadline has passed or the call is canceled. `missed` names exactly those packs.
 - A pack that takes part is reported as committed or rolled back exactly when it replied so in time, with this batch's number. So one that never answered is uncertain, and an older reply never stands in for an answer. It's uncertain only after the whole wait, or a cancel.
 - Each pack that takes part is sent a prepare and the ending that's reported, and none is sent the other ending.
-- Unless your `Link` breaks, a message isn't repeated once the library has read the pack's answer, or has seen the deadline pass.
+- Unless your `Link` breaks, a round doesn't repeat a message once it has read the pack's answer, or has seen the deadline pass. It doesn't look at the clock while it's sending, so repeats that have begun can run past the deadline.
 - A prepare or a commit carries the rig's levels with just the cue's changes, and a rollback carries them without. Levels are bytes, so they're between 0 and 255.
 - The rig remembers all of a committed cue, and nothing of an aborted one, even for a pack that's aside. It keeps the timing that it was given, and every round is run with that.
 - Each of a rig's batches has a higher number than the one before, and its messages carry that number.
-- Throughout each round, each pack that takes part has a last message ready in case your `Link` breaks. That's the rollback while the batch is preparing, and after that its ending, with the same number and levels as above.
+- Throughout each round, each pack that takes part has a last message ready. That's the rollback while the batch is preparing, and after that its ending, with the same number and levels as above.
 - A cue is refused only if it names a pack or a channel that isn't there, or the batch numbers have run out, and the reason that's given is true. Nothing is then sent, and the rig is unchanged.
 - The library's own code doesn't panic.
 
 And of packs that are aside or in doubt:
 - A cue sends nothing to a pack that's aside, and has no last message ready for it. `skipped` names exactly the cue's packs that were aside, and each is uncertain.
-- Setting packs aside sends nothing, and changes nothing else. A pack leaves that state only by confirming, in time, a catch-up that names it.
-- A catch-up takes the next number, and sends each of its packs a rollback with the rig's levels, which don't change. It sends nothing else, and has the same ready as its last messages.
-- A pack is caught up exactly when it confirmed that batch in time, and is then in service and out of doubt. Otherwise it was given the whole wait, or the call was canceled, and it's in doubt, and aside or not as it was.
+- Setting packs aside sends nothing, and changes nothing else. A pack returns to service only by confirming, in time, a catch-up that names it.
+- A catch-up takes the next number, and sends each of its packs a rollback with the rig's levels, which don't change. It sends nothing else, and its last messages are those same rollbacks.
+- A pack is caught up exactly when it confirmed that batch in time, and is then in service and out of doubt. Any other pack that the catch-up names is in doubt, and stays aside or in service as it was. That only happens after the whole wait, or a cancel.
 - A pack is in doubt exactly when its latest outcome is uncertain, even if that call was canceled.
-- A call only takes a pack out of doubt if the pack confirmed an ending that carried just the levels that the rig then holds. It never changes a pack's levels in the rig without that, or else putting the pack in doubt.
-- A cue counts toward the limit exactly when there is one, the call wasn't found canceled, and some pack prepared in time. It then adds one for each pack that missed the deadline, and zeroes each that met it. A pack that's left alone does neither. Setting the limit zeroes every count, and being caught up zeroes that pack's.
+- A pack comes out of doubt only by confirming the very levels that the rig then holds for it. When the rig's levels for a pack change, either the pack has confirmed them or it's in doubt.
+- A cue counts toward the limit on misses exactly when there is a limit, the library didn't find the call canceled, and some pack that takes part prepared in time. It then adds one to the count of each pack that missed the deadline, and zeroes the count of each that met it. Setting the limit zeroes every count, and being caught up zeroes that pack's.
 - A cue sets aside exactly the packs that reach the limit, and `newly_aside` names them. That's never a pack that prepared in time, and never all the packs that took part.
 - A set-aside or a catch-up is refused only if it names a pack that isn't there, or a catch-up if the numbers have run out. The reason is true, nothing is sent, and the rig is unchanged.
 
 And of "changes only":
 - A new rig has it off. Only the switch changes it, and that sends nothing and changes nothing else.
-- A cue leaves a pack alone exactly when the switch is on, the pack is in service, and the cue asks for just the levels that the rig holds for it, provided that the pack has confirmed those and hasn't been in doubt since. So with the switch off, every pack in service that the cue names takes part.
-- Such a pack is reported as unchanged, however the batch ends, and no other is. It's sent nothing, and has no last message ready for it. It isn't missed, skipped, set aside or put in doubt, and keeps its levels and its count.
+- A cue leaves a pack alone exactly when the switch is on, the pack is in service and out of doubt, and the cue asks for just the levels that the pack last confirmed to this rig. So with the switch off, every pack in service that the cue names takes part.
+- Such a pack is reported as unchanged, however the batch ends, and no other is. It's sent nothing, and no last message is ready for it. It isn't missed, skipped, set aside or put in doubt, and keeps its levels and its count.
 - A cue in which no pack takes part is committed, and takes a number.
 - What the rig holds after a committed cue follows from the cue and the levels before it, whether the switch is on or off.
 
 The compiler also checks that every staged batch is committed or aborted.
 
-The proofs stop at the `Link`, so "sent" means handed to it. They take the clock as Stet's runtime reports it, and they don't show that a call ends.
+The proofs stop at the `Link`. So "sent" means handed to it, and a pack's answer is any reply that it hands over in that pack's name. The rules about reports and what the rig holds are for calls in which your `Link` doesn't break. The proofs take the clock as Stet's runtime reports it, and they don't show that a call ends.
 
 ## What's checked at run time
 - Each reply has to name a pack of the rig, and a batch from 1 to the current one. It's proved that no other reply gets past this check. That the call then carries on without it is only tested.
 - Each of a rig's three times has to be above zero, or `Rig::new` rejects it. Likewise `set_miss_limit` rejects a limit of zero.
 
 ## What's only tested
-- How long each wait lasts, and so that a reply which arrives in time is read in time, and that a round ends at its deadline. Also that messages are repeated at the `resend` interval, so that a cue gets over lost packets. Whole cues are compared with a model, on generated timings and losses.
+- How long each wait lasts, and so that a reply which arrives in time is read in time, and that a round ends at its deadline and isn't run a second time. Also that messages are repeated at the `resend` interval, so that a cue gets over lost packets. Whole cues are compared with a model, on generated timings and losses.
 - That waiting replies are read before a message is repeated, so that healthy packs confirm even on a link that's slow to read, and that a flood of stray replies doesn't stop the repeats.
-- That a call counts as canceled just when it has been. From Rust, you cancel one by dropping its future. Also that a cue looks for a cancel after its last wait, so that it changes no count in whichever round it's dropped.
+- That `rig.look()`, `last_batch()`, `aside()` and `in_doubt()` return what the rig holds. The proofs are about what it holds.
+- That a call counts as canceled just when it has been. Also that a cue looks for a cancel after its last wait, so that it changes no count in whichever round it's dropped.
 - What the packs really show, which depends on their following the rules above. Simulated shows check all-or-none at every step, with slow and silent packs, cancels, and lost, repeated and reordered packets. Those that set packs aside, catch them up and leave them alone also check that each pack that's unchanged or out of doubt shows the rig's levels, and on a sound network they're compared with a model.
 - That the rollback gets out when the future is dropped, and that the last messages get out after an error or a panic in your `Link`. The tests break each call of the `Link` in turn, with low and high batch numbers.
 - The Rust console in hosts/rust/, with up to 96 packs of 512 channels over UDP, and the crate with 65,536 packs in memory. The tests include wrong addresses, and a device that answers in other packs' names.
