@@ -24,3 +24,29 @@ These follow README.md and NOTES.md, but could hurt a show. Each was seen.
 2. **With "changes only", a pack that restarts stays dark, with no warning.** A pack confirmed 100 and then restarted at 0. Sending the whole look again gave a committed batch, with that pack unchanged, not in doubt and still at 0. The ticket accepts that a pack can die unnoticed. Is that also acceptable for one that's alive, and that the same cue would mend with the switch off?
 3. **With "changes only", a dead pack is never set aside by cues that change only it.** With a limit of 2, four such cues were aborted and counted nothing, as the ticket's case 5 asks. Two more, which moved the healthy packs too, were then aborted before it was set aside.
 4. **A dropped cue's rollback is sent just once.** When it was lost on the way to a pack that had applied the cue early, that pack kept the aborted level while the others went back. All of them were in doubt, so a console has to catch up `in_doubt()` after each drop. README.md says that nothing is repeated, but doesn't advise that.
+
+## 2027-01-07, a second review, at 6e08f65
+One more minor bug, which takes a faulty pack. No pack was reported as committed, rolled back or caught up without having said so. The code is as it was for the first review, so that one's bug is still open.
+
+### What was tried
+This review looked at how a console drives the library, and at what happens between calls. All of it called a release build of the crate from Rust, in real time, and nearly all with the README's timing (prepare 50 ms, confirm 200 ms, resend 10 ms).
+- A console that polls once a frame, every 1 to 40 ms, with 3 to 500 packs. Up to 96 packs, every cue was committed with no repeats. Of 120 cues for 500 packs, one ran out of time at 40 ms a frame, and one run repeated 113 messages whose answers were waiting. That may have been a stall of the machine, since the slow reads below didn't bring it back.
+- A `receive` that takes up to 800 microseconds to read a reply, or yields before each. No reply was lost, and the slow reads caused no repeats.
+- About 3,000 limits on a call's memory. Each call either sent nothing and left the rig open, or sent every pack its ending.
+- A thread with a 32 KB stack, a future that's leaked, two rigs on one UDP link, and an IPv6 socket with an IPv4 pack.
+- A console that's killed in a batch, one that restarts with too low a number, and a new rig that takes over a pack that's aside.
+- A pack that chatters between cues, one that's always slow, and a link with a short send queue.
+
+### Bugs
+1. **Minor: old replies that pile up between cues abort a cue for healthy packs, even if their sender is aside.**
+   - Input: packs 0 to 3, of 12 channels, on the sample `UdpLink`, with the README's timing and last batch 1. Pack 3 is faulty and is set aside. It repeats its reply to batch 1's commit 1,000 times a second. The others are healthy. After two minutes with no cue, a cue sets channel 0 of packs 0, 1 and 2.
+   - Right answer: committed, as the same cue is in 1 to 3 ms when the pause is a second. SPEC.md says that a reply with an older batch number is ignored, and rule 4 in NOTES.md that it changes nothing. README.md says that the show goes on without a pack that's aside.
+   - What it did: in each of three runs, the cue was aborted after about 100 ms, with all three healthy packs missed and rolled back. The next cue was committed.
+   - It took about 50,000 old replies here. A million of them held 26 MB, and aborted three cues in a row, with all three packs uncertain. A single poll of the future then took up to 250 ms.
+
+### For the owner to decide
+These follow README.md and NOTES.md, but could hurt a show. Each was seen.
+1. **On a link with a short send queue, dead packs get healthy ones set aside, and keep them there.** The link queued 16 messages, sent one each 100 microseconds, and treated the rest as lost, as README.md advises. It committed a cue for 48 healthy packs. Then packs 8 to 31 died, with a limit of 2. Their repeats filled the queue each time, so the healthy packs 32 to 47 missed two cues, and were set aside with them. `catch_up(&rig.aside()?)` brought none of the 16 back in eight tries of nine, while a catch-up of just those 16 brought all back. Should repeats take turns at going first?
+2. **After the console is killed in a batch, the stage stays split, with no pack in doubt.** It was killed while preparing, so two packs showed 200 and the third 0. The new rig had the old look and the saved number. Its `in_doubt()` was empty, and a committed cue for the third pack left the others at 200. A catch-up of every pack mended it. README.md advises a cue that names every pack after a broken `Link`, but after a restart it speaks only of the number.
+3. **A catch-up brings back a pack that's too slow for any cue.** A pack that answers in 80 ms misses every prepare, but meets a catch-up's 200 ms. With a limit of 2, and a console that catches up `aside()` between cues, it came back six times, and all 12 cues were aborted. Should a pack have to answer within the prepare time to return to service?
+4. **The sample `UdpLink` has two traps for a console that copies it.** Given a non-blocking socket, it uses a whole core while idle. And it holds its port for up to 100 ms after it's dropped, so binding that port again at once fails.
