@@ -1,7 +1,7 @@
 # Notes
 
 ## Open questions about the spec
-- **Should "changes only" trust the look that a new rig is given?** A cue leaves alone a pack that "already shows" its levels, and the rig only knows that of a pack that has confirmed them. So a pack that's in doubt, or that no batch has named yet, is sent the cue as usual, and aborts it if it's dead. Trusting the look would save the first cue's messages. But it would break rule 6, and the cue that puts the stage right after a broken `Link` would send nothing.
+- **Should a slow catch-up zero the count of a pack that's in service?** It does, as every confirmed catch-up has. So a console that catches up all of its packs between cues never lets a pack that's too slow for any prepare reach a limit of 2 or more. Catching up just the packs that are aside is safe.
 
 ## What must always hold
 1. Among the packs in service, a cue is all or none. When a batch ends, no pack that confirmed an outcome shows new levels while another shows old ones.
@@ -10,9 +10,10 @@
 4. Batch numbers only increase, and a reply that carries another batch's number changes nothing.
 5. Every level that's sent is between 0 and 255, and is one that the console asked for.
 6. A pack that isn't in doubt last confirmed exactly the levels that the rig holds for it, unless no batch has named it yet.
-7. A pack that's aside is sent nothing but a catch-up that names it, even after a drop or a broken link, and returns to service only by confirming one.
+7. A pack that's aside is sent nothing but a catch-up that names it, even after a drop or a broken link, and returns to service only by confirming one within the prepare time.
 8. A cue leaves a pack alone only while "changes only" is on, and only if the pack last confirmed the very levels that the cue asks of it. That pack is sent nothing in that batch, even after a drop or a broken link.
 9. A committed cue leaves the rig holding the same levels, whether "changes only" is on or off.
+10. Once a cue has finished preparing, dropping it makes no difference to any count, or to which packs are aside.
 
 ## Other rules
 Rounds
@@ -46,7 +47,8 @@ Changes only
 
 Catching up
 - A catch-up names any packs of the rig, and takes the next batch number, even if it names none. It sends each a rollback with the levels that the rig holds, with no prepare, and runs like a cue's last round. The rig's levels don't change.
-- A pack that confirms a catch-up in time is in service and out of doubt, whatever the others do, even if the call is then dropped. One that doesn't is in doubt, and stays aside or in service as it was.
+- A pack that confirms a catch-up within the confirm time is caught up and out of doubt, whatever the others do, even if the call is then dropped. One that doesn't is in doubt, and stays aside or in service as it was.
+- A pack that's aside and is caught up returns to service if it confirmed within the prepare time as well, and otherwise stays aside. Both times count from the start of the catch-up. A pack that's in service stays so, however slow it is.
 - A set-aside or a catch-up that names an unknown pack is refused whole and changes nothing, as is a catch-up when the batch numbers have run out.
 
 The limit on misses
@@ -55,4 +57,5 @@ The limit on misses
 - A console that stalls past the deadline counts a miss against each pack whose acknowledgment it hadn't read.
 - A pack that a cue leaves alone keeps its count, and doesn't count as having acknowledged the prepare.
 - A pack whose count reaches the limit is set aside as that cue ends, so it's still sent that cue's rollback.
-- A dropped cue changes no count, in whichever round it's dropped. Nor does a cue whose prepare no pack acknowledged in time, so one in which only dead packs take part never sets them aside.
+- A cue that's dropped during its commit or rollback counts as if it had finished. One that's dropped while it's still preparing changes no count. A cue is preparing until it has read every acknowledgment or seen the deadline pass, so one that's left unpolled past the deadline and then dropped doesn't count.
+- A cue whose prepare no pack acknowledged in time changes no count, so one in which only dead packs take part never sets them aside.
