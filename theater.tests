@@ -50,6 +50,9 @@ pub type FakeTheater {
   is_rough: Bool = false,
   calls_until_break: Int? = none,
   time_per_read: Duration = 0s,
+  queue_size: Size? = none,
+  // When each message in the send queue will have gone out.
+  departures: List<MonotonicTime> = [],
 }
 
 pub fn FakeTheater.new() -> FakeTheater { FakeTheater {} }
@@ -62,6 +65,7 @@ pub shared port Theater = FakeTheater {
   is_breaking,
   set_read_time,
   read_time,
+  limit_queue,
   post,
   inject,
   deliver,
@@ -73,11 +77,28 @@ fn FakeTheater.install(edit self, id: PackId, pack: Pack) { @packs[id] = pack }
 fn FakeTheater.pack(self, id: PackId) -> Pack { @packs.get(id) else panic("no such pack") }
 
 fn FakeTheater.post(edit self, message: Message) {
+  queued_for = @enqueue() else return
   edit pack = @packs.get(message.pack) else panic("no such pack")
   if pack.deaf_to.has(message.step) or take_loss(edit pack.lost_messages, message.step) { return }
 
   latency = pack.latency
-  @launch(:to_pack(message), latency)
+  @launch(:to_pack(message), queued_for + latency)
+}
+
+// From now on, the link queues this many messages, sends one each 100 microseconds, and loses the
+// rest.
+fn FakeTheater.limit_queue(edit self, size: Size) { @queue_size = size }
+
+// Returns how long a message will spend in the send queue, or none if that's full.
+fn FakeTheater.enqueue(edit self) -> Duration? {
+  size = @queue_size else return 0s
+  now = Clock.monotonic()
+  @departures.retain(departure => departure > now)
+  if @departures.size == size { return none }
+
+  departure = (@departures.last() else now) + 100us
+  @departures.push(departure)
+  departure - now
 }
 
 // Has a reply arrive that no pack has just sent.

@@ -1,0 +1,87 @@
+// A faulty pack mustn't hurt the healthy ones. These run on README.md's timing, with a limit of 2.
+
+import ./batch { CatchUpOutcome, Outcome, Report }
+import ./dimmer { Rig }
+import ./link { Link, Step }
+import ./look { Cue, Level, PackId }
+import ./round { Timing }
+import ./theater { FakeLink, FakeTheater, Pack, Theater, timed }
+
+with Theater = FakeTheater(), Link = FakeLink {}
+
+const timing = Timing { prepare: 50ms, confirm: 200ms, resend: 10ms }
+const healthy = Pack { levels: List.filled(12, 0), latency: 0s }
+
+fn span(first: Int, last: Int) -> List<PackId> {
+  List.filled_by(last - first + 1, at => PackId(first + at))
+}
+
+// The packs are numbered from 0.
+fn new_rig(count: Int, dead: [PackId]) -> Rig {
+  ids = span(0, count - 1)
+  for id in ids {
+    Theater.install(id, Pack { ..healthy, deaf_to: if dead.has(id) { Step.all } else { [] } })
+  }
+
+  var rig = Rig(Map.of(ids, id => (id, healthy.levels)), 0, timing)
+  rig.set_miss_limit(2)
+  rig
+}
+
+// Sets channel 0 of every pack to the batch's own number.
+fn next_cue(rig: Rig) -> Cue {
+  Map.of(rig.look().keys(), id => (id, Map.of_pairs([(0, Level(rig.last_batch() + 1))])))
+}
+
+fn play(edit rig: Rig) -> Report {
+  cue = next_cue(rig)
+  timed(() => rig.run(cue)).0
+}
+
+fn catch_up(edit rig: Rig, packs: [PackId]) -> Map<PackId, CatchUpOutcome> {
+  timed(() => rig.catch_up(Set.of(packs))).0.outcomes
+}
+
+// The dead packs are uncertain, and the others have the outcome `confirmed`.
+fn outcomes_of(count: Int, dead: [PackId], confirmed: Outcome) -> Map<PackId, Outcome> {
+  Map.of(span(0, count - 1), id => (id, if dead.has(id) { :uncertain } else { confirmed }))
+}
+
+fn catch_up_outcomes(named: [PackId], dead: [PackId]) -> Map<PackId, CatchUpOutcome> {
+  Map.of(named, id => (id, if dead.has(id) { :uncertain } else { :caught_up }))
+}
+
+// Two cues are aborted by just the dead packs, which sets those aside, and the third skips them.
+fn expect_to_get_past(edit rig: Rig, dead: [PackId]) {
+  count = rig.look().size
+  blocked = Report {
+    batch: 1,
+    decision: :aborted(Set.of(dead)),
+    outcomes: outcomes_of(count, dead, :rolled_back),
+  }
+
+  expect play(edit rig) == blocked
+  expect play(edit rig) == Report { ..blocked, batch: 2, newly_aside: Set.of(dead) }
+  expect play(edit rig) == Report {
+    batch: 3,
+    decision: :committed,
+    outcomes: outcomes_of(count, dead, :committed),
+    skipped: Set.of(dead),
+  }
+}
+
+test "on a link with a short queue, just the dead packs are missed and set aside" {
+  dead = each(span(8, 31), span(0, 15), span(0, 7) + span(40, 47))
+  Theater.limit_queue(16)
+  var rig = new_rig(48, dead)
+  expect_to_get_past(edit rig, dead)
+}
+
+test "on a link with a short queue, one catch-up brings back the healthy packs behind dead ones" {
+  dead = span(8, 31)
+  Theater.limit_queue(16)
+  var rig = new_rig(48, dead)
+  rig.set_aside(Set.of(span(8, 47)))
+  expect catch_up(edit rig, span(8, 47)) == catch_up_outcomes(span(8, 47), dead)
+  expect rig.aside() == Set.of(dead)
+}
