@@ -85,3 +85,37 @@ test "on a link with a short queue, one catch-up brings back the healthy packs b
   expect catch_up(edit rig, span(8, 47)) == catch_up_outcomes(span(8, 47), dead)
   expect rig.aside() == Set.of(dead)
 }
+
+type RigSize = Int where 2 <= it <= 64
+type Spare = Int where 0 <= it <= 4
+
+// Dead packs do the most harm side by side, so they're drawn in stretches.
+data Stretch { start: u8, size: RigSize }
+type Stretches = List<Stretch> where 1 <= it.size <= 3
+
+test "whichever packs are dead, a queue for a quarter of the packs reaches the rest in every round" (
+  count: RigSize,
+  spare: Spare,
+  stretches: Stretches,
+  survivor: u8,
+) {
+  ids = span(0, count - 1)
+  dead = ids.filter(id => {
+    id != survivor % count
+      and stretches.any(run => (Int(id) - run.start).floor_mod(count) < run.size)
+  })
+
+  Theater.limit_queue(count.ceil_div(4) + spare)
+
+  // At first they only die once they've prepared, so that the commit has to get past them too.
+  var rig = new_rig(count, [])
+  for id in dead { Theater.install(id, Pack { ..healthy, deaf_to: [:commit] }) }
+  expect play(edit rig).outcomes == outcomes_of(count, dead, :committed)
+
+  rig = new_rig(count, dead)
+  if not dead.is_empty() { expect_to_get_past(edit rig, dead) }
+
+  rig.set_aside(Set.of(ids))
+  expect catch_up(edit rig, ids) == catch_up_outcomes(ids, dead)
+  expect rig.aside() == Set.of(dead)
+}
