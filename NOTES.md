@@ -19,6 +19,7 @@
 Rounds
 - All the packs of a batch have the same deadline, which counts from the start of the round. A reply that's read at the deadline or later is late, and so is one that's read after a cancel.
 - A message is repeated to a pack that hasn't answered it until the round's deadline, and never after that.
+- Repeats take turns at going first. Each time, they start a quarter of the round's packs, rounded up, further along its order, wrap around, and pass over those that have answered.
 - A repeat that's due is held back while replies are waiting to be read: until the link has been quiet for 100 microseconds, or two replies have been read for each message that was last sent.
 - A pack can't refuse a prepare, except by staying silent.
 - A rig runs one batch at a time, and has to be the only thing that sets its packs' levels.

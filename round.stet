@@ -31,6 +31,10 @@ const glance = 100us
 // after this many reads for each message that was last sent. With one, a backlog wouldn't shrink.
 const reads_per_message = 2
 
+// A link with a short send queue loses the end of a burst, so the packs take turns at going first.
+// It takes this many bursts to go all the way around them.
+const turns = 4
+
 // The pack's word on this step was read less than `limit` into that step's round, and before any
 // cancel.
 pub spec fn has_confirmed_within(
@@ -99,7 +103,8 @@ pub fn Round.run(self, known_packs: [PackId], timing: Timing) -> Set<PackId> {
   started = Clock.monotonic()
   limit = if @step is :prepare { timing.prepare } else { timing.confirm }
   var silent = Set.of(@look.keys())
-  as_cleanup(() => @send_to(silent))
+  as_cleanup(() => @send_to_all())
+  var first: Size = 0
   var resend_after = Clock.monotonic() - started + timing.resend
   var reads_left = reads_per_message * silent.size
 
@@ -113,7 +118,8 @@ pub fn Round.run(self, known_packs: [PackId], timing: Timing) -> Set<PackId> {
     if heard.reply is some(reply) and @is_confirmed_by(reply) { silent.swap_remove(reply.pack) }
     if reads_left > 0 { reads_left -= 1 }
     if heard.elapsed >= resend_after and (heard.is_quiet or reads_left == 0) {
-      @send_to(silent)
+      first = (first + @look.size.ceil_div(turns)) % @look.size
+      @repeat_to(silent, first)
       resend_after = Clock.monotonic() - started + timing.resend
       reads_left = reads_per_message * silent.size
     }
@@ -151,9 +157,19 @@ fn Round.is_confirmed_by(self, reply: Reply) -> Bool {
   reply.batch == @batch and reply.step == @step
 }
 
-fn Round.send_to(self, packs: Set<PackId>) {
-  for pack, levels in @look {
-    if packs.has(pack) { send(Message { pack, batch: @batch, step: @step, levels }) }
+fn Round.send_to_all(self) {
+  for pack, levels in @look { send(Message { pack, batch: @batch, step: @step, levels }) }
+}
+
+// Goes around all of the round's packs from position `first`, so that a pack's turn doesn't depend
+// on which others have answered.
+fn Round.repeat_to(self, silent: Set<PackId>, first: Size) {
+  packs = @look.keys()
+  for offset in 0..packs.size {
+    pack = packs[(first + offset) % packs.size]
+    if silent.has(pack) {
+      send(Message { pack, batch: @batch, step: @step, levels: @look[pack] })
+    }
   }
 }
 
