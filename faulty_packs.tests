@@ -119,3 +119,38 @@ test "whichever packs are dead, a queue for a quarter of the packs reaches the r
   expect catch_up(edit rig, ids) == catch_up_outcomes(ids, dead)
   expect rig.aside() == Set.of(dead)
 }
+
+// When each send of this step began.
+fn times_of(step: Step) -> List<MonotonicTime> {
+  Theater.sends().filter(((_, message)) => message.step == step).map(((time, _)) => time)
+}
+
+test "slow repeats stop at the deadline, and don't hold up the rollback" {
+  dead = span(1, 29)
+  Theater.set_send_ms(1)
+  var rig = new_rig(30, dead)
+  expect play(edit rig) == Report {
+    batch: 1,
+    decision: :aborted(Set.of(dead)),
+    outcomes: outcomes_of(30, dead, :rolled_back),
+  }
+
+  (prepares, rollbacks) = (times_of(:prepare), times_of(:roll_back))
+  expect prepares.all(time => time - prepares[0] < 50ms) and prepares.size == 40
+  expect rollbacks[0] - prepares[0] == 50ms
+  expect rollbacks.all(time => time - rollbacks[0] < 200ms)
+}
+
+test "every pack is sent its first message, even after the deadline" {
+  Theater.set_send_ms(1)
+  var rig = new_rig(60, [])
+  expect play(edit rig) == Report {
+    batch: 1,
+    decision: :aborted(Set.of(span(0, 59))),
+    outcomes: outcomes_of(60, [], :rolled_back),
+  }
+
+  prepared = Theater.sends().map(((_, message)) => message).filter(sent => sent.step is :prepare)
+  expect prepared.map(sent => sent.pack) == span(0, 59) and rig.aside().is_empty()
+  expect times_of(:prepare)[59] - times_of(:prepare)[0] == 59ms
+}

@@ -50,6 +50,9 @@ pub type FakeTheater {
   is_rough: Bool = false,
   calls_until_break: Int? = none,
   time_per_read: Duration = 0s,
+  ms_per_send: Size = 0,
+  // Each message that the link was given, and when that send began.
+  sends: List<(MonotonicTime, Message)> = [],
   queue_size: Size? = none,
   // When each message in the send queue will have gone out.
   departures: List<MonotonicTime> = [],
@@ -65,6 +68,9 @@ pub shared port Theater = FakeTheater {
   is_breaking,
   set_read_time,
   read_time,
+  set_send_ms,
+  send_ms,
+  sends,
   limit_queue,
   post,
   inject,
@@ -77,6 +83,7 @@ fn FakeTheater.install(edit self, id: PackId, pack: Pack) { @packs[id] = pack }
 fn FakeTheater.pack(self, id: PackId) -> Pack { @packs.get(id) else panic("no such pack") }
 
 fn FakeTheater.post(edit self, message: Message) {
+  @sends.push((Clock.monotonic(), message))
   queued_for = @enqueue() else return
   edit pack = @packs.get(message.pack) else panic("no such pack")
   if pack.deaf_to.has(message.step) or take_loss(edit pack.lost_messages, message.step) { return }
@@ -122,6 +129,13 @@ fn FakeTheater.is_breaking(edit self) -> Bool {
 fn FakeTheater.set_read_time(edit self, time: Duration) { @time_per_read = time }
 
 fn FakeTheater.read_time(self) -> Duration { @time_per_read }
+
+// How long the link takes over each send. Nothing else runs meanwhile.
+fn FakeTheater.set_send_ms(edit self, ms: Size) { @ms_per_send = ms }
+
+fn FakeTheater.send_ms(self) -> Size { @ms_per_send }
+
+fn FakeTheater.sends(self) -> List<(MonotonicTime, Message)> { @sends }
 
 fn FakeTheater.launch(edit self, packet: Packet, latency: Duration) {
   if @goes_wrong("lost packet") { return }
@@ -182,6 +196,7 @@ pub FakeLink is Link {
   fn send(self, message: Message) {
     if Theater.is_breaking() { panic("the link broke") }
     Theater.post(message)
+    if Theater.send_ms() > 0 { Sim.delay(Theater.send_ms()) }
   }
 
   fn receive(self, known_packs: [PackId], newest_batch: BatchNumber) -> Link.receive {
