@@ -87,6 +87,17 @@ pub fn Round.run(self, known_packs: [PackId], timing: Timing) -> Set<PackId> {
       and not has_waited_out(@step, allowed)
   }
 
+  // Before each repeat, the clock showed time left, and the link hasn't been called since.
+  claim before send(message) {
+    if was_sent(message.pack, @step) {
+      last Clock.monotonic returned now
+        and Clock.monotonic.calls[0].result is some(start)
+        and now - start < allowed
+        and (after Link.send returned _ { Clock.monotonic called })
+        and (after Link.receive returned _ { Clock.monotonic called })
+    }
+  }
+
   // It says nothing, and hears nothing, in the name of another round.
   claim every Link.send(message) returned _ {
     message.step == @step and @look.get(message.pack) == message.levels
