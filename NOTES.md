@@ -14,11 +14,13 @@
 8. A cue leaves a pack alone only while "changes only" is on, and only if the pack last confirmed the very levels that the cue asks of it. That pack is sent nothing in that batch, even after a drop or a broken link.
 9. A committed cue leaves the rig holding the same levels, whether "changes only" is on or off.
 10. Once a cue has finished preparing, dropping it makes no difference to any count, or to which packs are aside.
+11. No message is repeated after its round's deadline. Every pack is still sent its first message of each round, however late.
 
 ## Other rules
 Rounds
 - All the packs of a batch have the same deadline, which counts from the start of the round. A reply that's read at the deadline or later is late, and so is one that's read after a cancel.
-- A message is repeated to a pack that hasn't answered it until the round's deadline, and never after that.
+- A message is repeated to a pack that hasn't answered it until the round's deadline. A send that has begun by then may end after it.
+- The last messages that follow a broken `Link` belong to no round, and are sent whatever the time.
 - Repeats take turns at going first. Each time, they start a quarter of the round's packs, rounded up, further along its order, wrap around, and pass over those that have answered.
 - A repeat that's due is held back while replies are waiting to be read: until the link has been quiet for 100 microseconds, or two replies have been read for each message that was last sent.
 - A pack can't refuse a prepare, except by staying silent.

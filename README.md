@@ -95,7 +95,7 @@ For any cue, any timing, and any replies in any order:
 - A batch is aborted only if one of those didn't, and only once the deadline has passed or the call is canceled. `missed` names exactly those packs.
 - A pack that takes part is reported as committed or rolled back exactly when it replied so in time, with this batch's number. So one that never answered is uncertain, and an older reply never stands in for an answer. It's uncertain only after the whole wait, or a cancel.
 - Each pack that takes part is sent a prepare and the ending that's reported, and none is sent the other ending.
-- Unless your `Link` breaks, a round doesn't repeat a message once it has read the pack's answer, or has seen the deadline pass. It doesn't look at the clock while it's sending, so repeats that have begun can run past the deadline.
+- Unless your `Link` breaks, a round doesn't repeat a message once it has read the pack's answer, and no repeat begins after the round's deadline. That's by a look at the clock before each repeat, with no call of your `Link` in between.
 - A prepare or a commit carries the rig's levels with just the cue's changes, and a rollback carries them without. Levels are bytes, so they're between 0 and 255.
 - The rig remembers all of a committed cue, and nothing of an aborted one, even for a pack that's aside. It keeps the timing that it was given, and every round is run with that.
 - Each of a rig's batches has a higher number than the one before, and its messages carry that number.

@@ -130,7 +130,7 @@ pub fn Round.run(self, known_packs: [PackId], timing: Timing) -> Set<PackId> {
     if reads_left > 0 { reads_left -= 1 }
     if heard.elapsed >= resend_after and (heard.is_quiet or reads_left == 0) {
       first = (first + @look.size.ceil_div(turns)) % @look.size
-      @repeat_to(silent, first)
+      @repeat_to(silent, first, started, limit)
       resend_after = Clock.monotonic() - started + timing.resend
       reads_left = reads_per_message * silent.size
     }
@@ -173,14 +173,16 @@ fn Round.send_to_all(self) {
 }
 
 // Goes around all of the round's packs from position `first`, so that a pack's turn doesn't depend
-// on which others have answered.
-fn Round.repeat_to(self, silent: Set<PackId>, first: Size) {
+// on which others have answered. Sends may be slow, so it stops once the round is `limit` old.
+fn Round.repeat_to(self, silent: Set<PackId>, first: Size, started: MonotonicTime, limit: Wait) {
   packs = @look.keys()
   for offset in 0..packs.size {
     pack = packs[(first + offset) % packs.size]
-    if silent.has(pack) {
-      send(Message { pack, batch: @batch, step: @step, levels: @look[pack] })
-    }
+    if not silent.has(pack) { continue }
+
+    message = Message { pack, batch: @batch, step: @step, levels: @look[pack] }
+    if Clock.monotonic() - started >= limit { return }
+    send(message)
   }
 }
 
