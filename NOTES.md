@@ -26,6 +26,7 @@ Rounds
 - A pack can't refuse a prepare, except by staying silent.
 - A rig runs one batch at a time, and has to be the only thing that sets its packs' levels.
 - Each of a rig's three times has to be above zero.
+- Old replies don't hold up a cue or take ever more memory, however long the pause before it. That's the `Link`'s job, since the library reads nothing between calls.
 - The packs' network is trusted not to forge a sender's address.
 
 Cues

@@ -14,7 +14,9 @@ Build the crate, and run the demo, in which one of three simulated packs dies, i
     cargo run --manifest-path hosts/rust/Cargo.toml
 
 ## Use it
-Add `stet_dimmer = { path = "dist/rust" }` to your dependencies, and implement its `Link` trait, which sends a message and receives a reply. The library takes a reply as the word of the pack that it names, so your `Link` has to drop one that came from anywhere else. hosts/rust/src/link.rs does that over UDP, by the sender's address.
+Add `stet_dimmer = { path = "dist/rust" }` to your dependencies, and implement its `Link` trait, which sends a message and receives a reply. It has to drop two kinds of reply, as hosts/rust/src/link.rs does over UDP:
+- **One that didn't come from the pack that it names,** since the library takes it as that pack's word. The sample goes by the sender's address.
+- **One that doesn't answer the last message that its pack was sent,** with the same batch and step. Drop it as it arrives, and keep at most one unread answer for each pack. The library reads nothing between calls, so a faulty pack could otherwise fill your memory with old replies, and the next cue would run out of time reading them. Don't just keep each pack's latest reply, since an old one could then replace its answer.
 
 ```rust
 use std::{collections::BTreeMap, error::Error};
@@ -137,4 +139,4 @@ The proofs stop at the `Link`. So "sent" means handed to it, and a pack's answer
 - That a call counts as canceled just when it has been. Also that a cue looks for a cancel after its last wait, so that it changes no count in whichever round it's dropped.
 - What the packs really show, which depends on their following the rules above. Simulated shows check all-or-none at every step, with slow and silent packs, cancels, and lost, repeated and reordered packets. Those that set packs aside, catch them up and leave them alone also check that each pack that's unchanged or out of doubt shows the rig's levels, and on a sound network they're compared with a model.
 - That the rollback gets out when the future is dropped, and that the last messages get out after an error or a panic in your `Link`. The tests break each call of the `Link` in turn, with low and high batch numbers.
-- The Rust console in hosts/rust/, with up to 96 packs of 512 channels over UDP, and the crate with 65,536 packs in memory. The tests include wrong addresses, and a device that answers in other packs' names.
+- The Rust console in hosts/rust/, with up to 96 packs of 512 channels over UDP, and the crate with 65,536 packs in memory. The tests include wrong addresses, a device that answers in other packs' names, and a pack that floods the link with old replies between cues.

@@ -23,7 +23,8 @@ pub port Link {
   send(message: Message)
 
   // Waits for the next reply from any pack. The wait is canceled whenever the library has something
-  // else to do, which shouldn't lose a reply.
+  // else to do, which shouldn't lose a reply. Nothing is read between calls, so a link mustn't let
+  // replies pile up. It only has to keep the answer to the last message that each pack was sent.
   //
   // The arguments are only there for the library's own check, which drops a reply from a pack that
   // isn't in the rig, or about a batch that hasn't begun.

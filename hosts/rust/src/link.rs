@@ -1,7 +1,7 @@
-//! The library's `Link`, over UDP. With an async runtime, `receive` would just await the socket.
+//! The library's `Link`, over UDP. With an async runtime, a task would read the socket.
 
 use crate::wire;
-use std::collections::{BTreeMap, VecDeque};
+use std::collections::BTreeMap;
 use std::future::poll_fn;
 use std::io;
 use std::net::{SocketAddr, UdpSocket};
@@ -9,9 +9,13 @@ use std::sync::{Arc, Mutex};
 use std::task::{Poll, Waker};
 use stet_dimmer::{stet::BoxError, Link, Message, Reply};
 
+/// Nothing reads the link between calls, so it keeps only answers, and at most one for each pack.
+/// Otherwise a faulty pack could pile up more replies than the next cue has time to read.
 #[derive(Default)]
 struct Inbox {
-    replies: VecDeque<Reply>,
+    /// The answer to the last message that each pack was sent, until it comes.
+    awaited: BTreeMap<u16, Reply>,
+    answers: BTreeMap<u16, Reply>,
     waker: Option<Waker>,
 }
 
@@ -37,7 +41,11 @@ impl UdpLink {
                 return;
             }
             let mut inbox = inbox.lock().unwrap();
-            inbox.replies.push_back(reply);
+            if inbox.awaited.get(&reply.pack) != Some(&reply) {
+                return;
+            }
+            inbox.awaited.remove(&reply.pack);
+            inbox.answers.insert(reply.pack, reply);
             if let Some(waker) = inbox.waker.take() {
                 waker.wake();
             }
@@ -55,6 +63,7 @@ impl Link for UdpLink {
     fn send(&self, message: Message) -> Result<(), BoxError> {
         // A message that can't be sent is a lost one, and the report shows what came of that.
         if let Some(address) = self.addresses.get(&message.pack) {
+            self.inbox.lock().unwrap().awaited.insert(message.pack, wire::reply_to(&message));
             let _ = self.socket.send_to(&wire::encode_message(&message), address);
         }
         Ok(())
@@ -64,7 +73,7 @@ impl Link for UdpLink {
         poll_fn(|context| {
             let mut inbox = self.inbox.lock().unwrap();
             inbox.waker = Some(context.waker().clone());
-            inbox.replies.pop_front().map_or(Poll::Pending, |reply| Poll::Ready(Ok(reply)))
+            inbox.answers.pop_first().map_or(Poll::Pending, |(_, reply)| Poll::Ready(Ok(reply)))
         })
         .await
     }
