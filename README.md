@@ -66,6 +66,7 @@ println!("{:?}", report.outcomes);
 - **Use a limit of at least 2.** A console that stalls past the deadline counts a miss against each pack whose answer it hadn't read, so with a limit of 1, one stall can set healthy packs aside.
 - **A committed cue may have skipped packs,** or even all of its packs, so show the operator `skipped`.
 - **The cue that sets a pack aside is still aborted.** Run it again if it's still wanted.
+- **A dropped cue counts too, once it has finished preparing.** There's no report then, so look at `rig.aside()`. A console that always drops its cues before the prepare deadline never sets a pack aside.
 - **A catch-up waits for the whole confirm deadline** if any of its packs is still dead, and no cue can run meanwhile.
 
 ## Sending only what changes
@@ -112,7 +113,7 @@ And of packs that are aside or in doubt:
 - A pack is caught up exactly when it confirmed that batch in time, and is then in service and out of doubt. Any other pack that the catch-up names is in doubt, and stays aside or in service as it was. That only happens after the whole wait, or a cancel.
 - A pack is in doubt exactly when its latest outcome is uncertain, even if that call was canceled.
 - A pack comes out of doubt only by confirming the very levels that the rig then holds for it. When the rig's levels for a pack change, either the pack has confirmed them or it's in doubt.
-- A cue counts toward the limit on misses exactly when there is a limit, the library didn't find the call canceled, and some pack that takes part prepared in time. It then adds one to the count of each pack that missed the deadline, and zeroes the count of each that met it. Setting the limit zeroes every count, and being caught up zeroes that pack's.
+- A cue counts toward the limit on misses exactly when there is a limit, the library didn't find the call canceled while it was preparing, and some pack that takes part prepared in time. So a later drop makes no difference to any count, or to which packs are aside. A cue that counts adds one to the count of each pack that missed the deadline, and zeroes the count of each that met it. Setting the limit zeroes every count, and being caught up zeroes that pack's.
 - A cue sets aside exactly the packs that reach the limit, and `newly_aside` names them. That's never a pack that prepared in time, and never all the packs that took part.
 - A set-aside or a catch-up is refused only if it names a pack that isn't there, or a catch-up if the numbers have run out. The reason is true, nothing is sent, and the rig is unchanged.
 
@@ -136,7 +137,7 @@ The proofs stop at the `Link`. So "sent" means handed to it, and a pack's answer
 - That repeats take turns, so that a send queue which holds a quarter of the packs reaches every healthy one in time. That's tested in each kind of round, with up to 64 packs and generated sets of dead ones.
 - That waiting replies are read before a message is repeated, so that healthy packs confirm even on a link that's slow to read, and that a flood of stray replies doesn't stop the repeats.
 - That `rig.look()`, `last_batch()`, `aside()` and `in_doubt()` return what the rig holds. The proofs are about what it holds.
-- That a call counts as canceled just when it has been. Also that a cue looks for a cancel after its last wait, so that it changes no count in whichever round it's dropped.
+- That a call counts as canceled just when it has been.
 - What the packs really show, which depends on their following the rules above. Simulated shows check all-or-none at every step, with slow and silent packs, cancels, and lost, repeated and reordered packets. Those that set packs aside, catch them up and leave them alone also check that each pack that's unchanged or out of doubt shows the rig's levels, and on a sound network they're compared with a model.
 - That the rollback gets out when the future is dropped, and that the last messages get out after an error or a panic in your `Link`. The tests break each call of the `Link` in turn, with low and high batch numbers.
 - The Rust console in hosts/rust/, with up to 96 packs of 512 channels over UDP, and the crate with 65,536 packs in memory. The tests include wrong addresses, a device that answers in other packs' names, and a pack that floods the link with old replies between cues.

@@ -37,6 +37,8 @@ pub unique type Staged {
   pub readonly number: BatchNumber,
   pub readonly change: Change,
   pub readonly missed: Set<PackId>,
+  // The call was dropped while the batch was still preparing.
+  pub readonly is_canceled: Bool,
 } must finish
 
 pub fn stage(
@@ -46,9 +48,9 @@ pub fn stage(
   timing: Timing,
 ) -> Staged {
   last_words = LastWords(Round { batch: number, step: :roll_back, look: change.old_look })
-  missed = Round { batch: number, step: :prepare, look: change.new_look }.run(known_packs, timing)
+  tally = Round { batch: number, step: :prepare, look: change.new_look }.run(known_packs, timing)
   last_words.withdraw()
-  Staged { number, change, missed }
+  Staged { number, change, missed: tally.silent, is_canceled: tally.is_canceled }
 }
 
 pub fn Staged.commit(take self, known_packs: [PackId], timing: Timing) -> Report {
@@ -62,7 +64,7 @@ pub fn Staged.commit(take self, known_packs: [PackId], timing: Timing) -> Report
 // Every pack that takes part is told, since one that didn't answer may still have applied its
 // levels.
 pub fn Staged.abort(take self, known_packs: [PackId], timing: Timing) -> Report {
-  Staged { number, change, missed } = take self
+  Staged { number, change, missed, .. } = take self
   ending = Round { batch: number, step: :roll_back, look: change.old_look }
   finish(ending, :aborted(missed), change.skipped, change.unchanged, known_packs, timing)
 }
@@ -153,7 +155,7 @@ fn list_outcomes(
 // Returns the packs that didn't confirm the ending in time.
 fn run_ending(ending: Round, known_packs: [PackId], timing: Timing) -> Set<PackId> {
   last_words = LastWords(ending)
-  silent = ending.run(known_packs, timing)
+  silent = ending.run(known_packs, timing).silent
   last_words.withdraw()
   silent
 }

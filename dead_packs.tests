@@ -240,7 +240,7 @@ test "a cue that no pack acknowledges sets none aside" {
   expect rig.catch_up(Set.of(ids)).batch == 2 and rig.in_doubt().is_empty()
 }
 
-test "a dropped cue sets no pack aside, and sends nothing to one that's aside" {
+test "a cue that's dropped while preparing sets no pack aside, and sends nothing to one that's aside" {
   var rig = new_rig()
   rig.set_miss_limit(1)
   rig.set_aside(Set.of([3]))
@@ -251,16 +251,17 @@ test "a dropped cue sets no pack aside, and sends nothing to one that's aside" {
   expect rig.look().values() == [[0, 0], [0, 0], [0, 0]]
 }
 
-test "a cue that's dropped in its last round neither adds to a count nor zeroes it" {
+test "a cue that's dropped in its last round adds to a count or zeroes it" {
   var rig = new_rig()
   rig.set_miss_limit(2)
   _ = miss_once(edit rig)
 
   // Pack 3 has missed the prepare deadline by then, or has met it.
-  deafen(3, each(Step.all, [Step.commit]))
+  has_missed = each(true, false)
+  deafen(3, if has_missed { Step.all } else { [Step.commit] })
   drop_after(60ms, edit rig, set(ids, 0, 50))
-  expect rig.aside().is_empty()
-  expect miss_once(edit rig).newly_aside == Set.of([3])
+  expect rig.aside().has(3) == has_missed
+  expect miss_once(edit rig).newly_aside.is_empty()
 }
 
 test "a cue that only a skipped pack could have acknowledged changes no count" {

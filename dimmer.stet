@@ -7,7 +7,7 @@ import ./last_words { LastWords }
 import ./link { BatchNumber, Link, Step, has_confirmed, was_sent }
 import ./look { Cue, Look, PackId, Refusal }
 import ./misses { MissLimit, Misses, has_met, has_missed }
-import ./round { Timing, has_confirmed_within, has_waited_out }
+import ./round { Timing, has_confirmed_within, has_waited_out, was_canceled_in }
 
 claim never uses Link.send except [round.send, last_words.say]
 claim never uses round.send except [Rig.run, Rig.catch_up]
@@ -195,12 +195,12 @@ export fn Rig.run(edit self, cue: Cue) waits -> Report fails Refusal {
     }
   }
 
-  // A cue counts if there's a limit, it wasn't dropped, and some pack prepared in time. Each pack
-  // that missed the deadline then has one more miss, or is set aside, and each that met it has
-  // none.
+  // A cue counts if there's a limit, it wasn't dropped while preparing, and some pack prepared in
+  // time. Each pack that missed the deadline then has one more miss, or is set aside, and each that
+  // met it has none. Nothing that happens in the last round comes into it.
   claim if succeeds {
     is_counted = @misses.limit is not none
-      and last round.is_canceled returned false
+      and not was_canceled_in(:prepare)
       and any pack, _ in cue { has_met(result, pack) }
     every pack: PackId {
       earlier = (old @misses).count(pack)
@@ -394,6 +394,7 @@ export fn Rig.run(edit self, cue: Cue) waits -> Report fails Refusal {
 
   known_packs = @look.keys()
   staged = batch.stage(@last_batch, change, known_packs, @timing)
+  has_finished_preparing = not staged.is_canceled
   var report = if staged.missed.is_empty() {
     prove every pack, _ in staged.change.new_look {
       has_confirmed(pack, @last_batch, :prepare)
@@ -410,8 +411,8 @@ export fn Rig.run(edit self, cue: Cue) waits -> Report fails Refusal {
   // A dropped call gets here too, since a cancel only ends its waits.
   update_doubt(edit @in_doubt, edit @settled, report.outcomes)
 
-  // This comes after the last wait, so that a cue changes no count wherever it's dropped.
-  if not round.is_canceled() {
+  // A pack whose time to prepare was cut short hasn't missed a deadline.
+  if has_finished_preparing {
     report.newly_aside = @misses.record(report)
     @aside.add_all(report.newly_aside)
   }

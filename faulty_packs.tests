@@ -1,5 +1,6 @@
 // A faulty pack mustn't hurt the healthy ones. These run on README.md's timing, with a limit of 2.
 
+import tasks
 import ./batch { CatchUpOutcome, Outcome, Report }
 import ./dimmer { Rig }
 import ./link { Link, Step }
@@ -37,6 +38,8 @@ fn play(edit rig: Rig) -> Report {
   cue = next_cue(rig)
   timed(() => rig.run(cue)).0
 }
+
+fn drop_after(time: Duration, edit rig: Rig) { _ = tasks.limit_waits(time, () => play(edit rig)) }
 
 fn catch_up(edit rig: Rig, packs: [PackId]) -> Map<PackId, CatchUpOutcome> {
   timed(() => rig.catch_up(Set.of(packs))).0.outcomes
@@ -153,4 +156,34 @@ test "every pack is sent its first message, even after the deadline" {
   prepared = Theater.sends().map(((_, message)) => message).filter(sent => sent.step is :prepare)
   expect prepared.map(sent => sent.pack) == span(0, 59) and rig.aside().is_empty()
   expect times_of(:prepare)[59] - times_of(:prepare)[0] == 59ms
+}
+
+test "a console that drops slow cues gets past a dead pack" {
+  var rig = new_rig(3, [2])
+  drop_after(100ms, edit rig)
+  expect rig.aside().is_empty()
+  drop_after(100ms, edit rig)
+  expect rig.aside() == Set.of([2]) and rig.in_doubt() == Set.of([2])
+
+  report = tasks.limit_waits(100ms, () => play(edit rig))
+  expect report.batch == 3 and report.decision == :committed and report.skipped == Set.of([2])
+}
+
+test "cues that are dropped while preparing never set a pack aside" {
+  time = each(20ms, 49ms)
+  var rig = new_rig(3, [2])
+  for _ in 0..20 { drop_after(time, edit rig) }
+  expect rig.last_batch() == 20 and rig.aside().is_empty()
+}
+
+test "a cue that's dropped during its commit zeroes a count" {
+  var rig = new_rig(3, [])
+  Theater.install(2, Pack { ..healthy, deaf_to: [:prepare] })
+  expect play(edit rig).outcomes.get(2) == Outcome.rolled_back
+
+  Theater.install(2, Pack { ..healthy, deaf_to: [:commit] })
+  drop_after(100ms, edit rig)
+
+  Theater.install(2, Pack { ..healthy, deaf_to: [:prepare] })
+  expect play(edit rig).decision == :aborted(Set.of([2])) and rig.aside().is_empty()
 }

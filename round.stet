@@ -18,6 +18,10 @@ pub data Timing {
 
 pub data Round { batch: BatchNumber, step: Step, look: Look }
 
+// How a round ended. `silent` has the packs that didn't confirm the step in time. `is_canceled`
+// means that the call was canceled before the round was over.
+pub data Tally { silent: Set<PackId>, is_canceled: Bool = false }
+
 // How one wait for a reply ended. `elapsed` counts from the start of the round. `is_quiet` means
 // that nothing came at all, not even a reply that the link's guard dropped.
 pub data Heard { reply: Reply?, is_quiet: Bool, elapsed: Duration, is_canceled: Bool }
@@ -58,19 +62,27 @@ pub spec fn has_waited_out(step: Step, limit: Wait) -> Bool {
   }
 }
 
-// Returns the packs that didn't confirm the step in time. Every pack is sent its message at least
-// once, even if the call has been canceled.
-pub fn Round.run(self, known_packs: [PackId], timing: Timing) -> Set<PackId> {
+// One of this step's waits found that the call was canceled.
+pub spec fn was_canceled_in(step: Step) -> Bool {
+  any Round.listen(round) returned heard { round.step == step and heard.is_canceled }
+}
+
+// Every pack is sent its message at least once, even if the call has been canceled.
+pub fn Round.run(self, known_packs: [PackId], timing: Timing) -> Tally {
   spec allowed = if @step is :prepare { timing.prepare } else { timing.confirm }
 
-  claim every pack in result { @look.has(pack) }
-  claim every pack, _ in @look { result.has(pack) or has_confirmed(pack, @batch, @step) }
-  claim every pack, _ in @look { was_sent(pack, @step) }
+  claim every pack in result.silent { @look.has(pack) }
   claim every pack, _ in @look {
-    result.has(pack) == not has_confirmed_within(pack, @batch, @step, allowed)
+    result.silent.has(pack) or has_confirmed(pack, @batch, @step)
   }
 
-  claim result.is_empty() or has_waited_out(@step, allowed)
+  claim every pack, _ in @look { was_sent(pack, @step) }
+  claim every pack, _ in @look {
+    result.silent.has(pack) == not has_confirmed_within(pack, @batch, @step, allowed)
+  }
+
+  claim result.silent.is_empty() or has_waited_out(@step, allowed)
+  claim result.is_canceled == was_canceled_in(@step)
 
   claim every Link.receive returned received {
     if received is :ok(reply) { known_packs.has(reply.pack) and 1 <= reply.batch <= @batch }
@@ -124,7 +136,9 @@ pub fn Round.run(self, known_packs: [PackId], timing: Timing) -> Set<PackId> {
     heard = @listen(known_packs, started, min(until, limit))
 
     // This comes before the reply is looked at, so that a late one never counts.
-    if heard.elapsed >= limit or heard.is_canceled { break }
+    if heard.elapsed >= limit or heard.is_canceled {
+      return Tally { silent, is_canceled: heard.is_canceled }
+    }
 
     if heard.reply is some(reply) and @is_confirmed_by(reply) { silent.swap_remove(reply.pack) }
     if reads_left > 0 { reads_left -= 1 }
@@ -136,7 +150,7 @@ pub fn Round.run(self, known_packs: [PackId], timing: Timing) -> Set<PackId> {
     }
   }
 
-  silent
+  Tally { silent }
 }
 
 // Waits for one reply, until the round is `until` old. The rules about deadlines name this
@@ -162,7 +176,7 @@ fn Round.listen(self, known_packs: [PackId], started: MonotonicTime, until: Dura
 }
 
 // A claim can't name `tasks.is_canceled` itself.
-pub fn is_canceled() -> Bool { tasks.is_canceled() }
+fn is_canceled() -> Bool { tasks.is_canceled() }
 
 fn Round.is_confirmed_by(self, reply: Reply) -> Bool {
   reply.batch == @batch and reply.step == @step

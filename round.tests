@@ -9,7 +9,7 @@ fn run_with(second: Pack, step: Step = :prepare) -> (List<PackId>, Duration) {
   Theater.install(1, Pack { levels: [0] })
   Theater.install(2, second)
   round = Round { batch: 7, step, look: Map.of_pairs([(1, [11]), (2, [22])]) }
-  timed(() => round.run([1, 2, 3], timing).keys())
+  timed(() => round.run([1, 2, 3], timing).silent.keys())
 }
 
 fn sent_to(pack: PackId) -> Int {

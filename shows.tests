@@ -133,7 +133,6 @@ fn Model.cue(edit self, call: Call) -> Report {
   decided_at = if missed.is_empty() { 2ms } else { timing.prepare }
   confirmed =
     asked.filter(id => call.roles[id].health.hears_ending and decided_at + 2ms < dropped_at)
-  is_dropped = confirmed != asked and call.drop is not none
 
   var report = Report {
     batch: @batch,
@@ -155,7 +154,7 @@ fn Model.cue(edit self, call: Call) -> Report {
     if missed.is_empty() and not call.roles[id].is_held { @packs[id].level = Level(@batch) }
   }
 
-  if is_dropped or met.is_empty() { return report }
+  if dropped_at <= decided_at or met.is_empty() { return report }
 
   for id in met { @packs[id].count = 0 }
   for id in missed {

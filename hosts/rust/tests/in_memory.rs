@@ -8,6 +8,8 @@ use std::panic::{catch_unwind, AssertUnwindSafe};
 use std::pin::pin;
 use std::sync::Mutex;
 use std::task::Poll;
+use std::thread;
+use std::time::Duration;
 use stet_dimmer::stet::{self, block_on, BoxError, Micros};
 use stet_dimmer::{
     CatchUpOutcome, Decision, Link, Message, Outcome, Refusal, Reply, Rig, Step, Timing,
@@ -204,17 +206,33 @@ fn standing(rig: &Rig) -> (BTreeSet<u16>, BTreeSet<u16>) {
 }
 
 #[test]
-fn a_dropped_cue_raises_doubt_but_sets_no_pack_aside() {
+fn a_dropped_cue_raises_doubt_and_sets_a_pack_aside_only_once_it_has_finished_preparing() {
     let soon = Timing { prepare: Micros::from_millis(500), ..TIMING };
-    let cases = [(TIMING, Step::Prepare, vec![1, 2, 3]), (soon, Step::RollBack, vec![2, 3])];
-    for (timing, step, in_doubt) in cases {
+    let cases = [
+        (TIMING, Step::Prepare, vec![3], vec![1, 2, 3]),
+        (soon, Step::RollBack, vec![2, 3], vec![2, 3]),
+    ];
+    for (timing, step, aside, in_doubt) in cases {
         let mut rig = rig_with_one_aside(&timing);
         let wires = Wires { dead: 2..3, ..Wires::default() };
         wires.drop_in(step, rig.run(&cue(&[1, 2, 3]), &wires));
         assert_eq!(wires.last_messages(), messages(&[1, 2], 1, Step::RollBack, OLD));
-        assert_eq!(standing(&rig), ([3].into(), BTreeSet::from_iter(in_doubt)));
+        assert_eq!(standing(&rig), (BTreeSet::from_iter(aside), BTreeSet::from_iter(in_doubt)));
         assert_eq!(rig.look().unwrap(), look(&[1, 2, 3], OLD));
     }
+}
+
+#[test]
+fn a_cue_that_is_left_unpolled_past_its_deadline_and_then_dropped_sets_no_pack_aside() {
+    let mut rig = rig_with_one_aside(&Timing { prepare: Micros::from_millis(500), ..TIMING });
+    let (wires, cue) = (Wires { dead: 2..3, ..Wires::default() }, cue(&[1, 2]));
+    {
+        let mut call = pin!(rig.run(&cue, &wires));
+        // This only drops a borrow, so the call lives on until the end of the block.
+        wires.drop_in(Step::Prepare, call.as_mut());
+        thread::sleep(Duration::from_millis(600));
+    }
+    assert_eq!(standing(&rig), ([3].into(), [1, 2].into()));
 }
 
 #[test]
