@@ -58,15 +58,16 @@ rig.set_aside(&BTreeSet::from([2]))?;
 let report = rig.run(&cue, link).await?;
 println!("skipped {:?}, and set aside {:?}", report.skipped, report.newly_aside);
 
-// Once it's repaired, send it the rig's levels. It's back in service if it confirms them.
+// Once it's repaired, send it the rig's levels. It's back in service if it confirms them promptly.
 let report = rig.catch_up(&rig.aside()?, link).await?;
-println!("{:?}", report.outcomes);
+println!("{:?}, and still aside: {:?}", report.outcomes, rig.aside()?);
 ```
 
 - **Use a limit of at least 2.** A console that stalls past the deadline counts a miss against each pack whose answer it hadn't read, so with a limit of 1, one stall can set healthy packs aside.
 - **A committed cue may have skipped packs,** or even all of its packs, so show the operator `skipped`.
 - **The cue that sets a pack aside is still aborted.** Run it again if it's still wanted.
 - **A dropped cue counts too, once it has finished preparing.** There's no report then, so look at `rig.aside()`. A console that always drops its cues before the prepare deadline never sets a pack aside.
+- **A pack that's caught up may still be aside.** It only returns to service if it confirms within the prepare time too, since a slower one would abort every cue. That time counts from the start of the catch-up, so keep polling, and on a slow link name no more packs than a cue could.
 - **A catch-up waits for the whole confirm deadline** if any of its packs is still dead, and no cue can run meanwhile.
 
 ## Sending only what changes
@@ -108,9 +109,9 @@ For any cue, any timing, and any replies in any order:
 
 And of packs that are aside or in doubt:
 - A cue sends nothing to a pack that's aside, and has no last message ready for it. `skipped` names exactly the cue's packs that were aside, and each is uncertain.
-- Setting packs aside sends nothing, and changes nothing else. A pack returns to service only by confirming, in time, a catch-up that names it.
+- Setting packs aside sends nothing, and changes nothing else. A pack returns to service only by confirming, in time and within the prepare time, a catch-up that names it.
 - A catch-up takes the next number, and sends each of its packs a rollback with the rig's levels, which don't change. It sends nothing else, and its last messages are those same rollbacks.
-- A pack is caught up exactly when it confirmed that batch in time, and is then in service and out of doubt. Any other pack that the catch-up names is in doubt, and stays aside or in service as it was. That only happens after the whole wait, or a cancel.
+- A pack is caught up exactly when it confirmed that batch in time, and is then out of doubt. If it was aside, it returns to service exactly when it confirmed within the prepare time as well. Any other pack that the catch-up names is in doubt, and stays aside or in service as it was. That only happens after the whole wait, or a cancel. A catch-up never sets a pack aside.
 - A pack is in doubt exactly when its latest outcome is uncertain, even if that call was canceled.
 - A pack comes out of doubt only by confirming the very levels that the rig then holds for it. When the rig's levels for a pack change, either the pack has confirmed them or it's in doubt.
 - A cue counts toward the limit on misses exactly when there is a limit, the library didn't find the call canceled while it was preparing, and some pack that takes part prepared in time. So a later drop makes no difference to any count, or to which packs are aside. A cue that counts adds one to the count of each pack that missed the deadline, and zeroes the count of each that met it. Setting the limit zeroes every count, and being caught up zeroes that pack's.

@@ -3,7 +3,7 @@
 import ./last_words { LastWords }
 import ./link { BatchNumber }
 import ./look { Change, Look, PackId }
-import ./round { Round, Timing }
+import ./round { Round, Tally, Timing }
 
 // `missed` has the packs that didn't acknowledge their prepare message in time.
 pub type Decision = committed | aborted(missed: Set<PackId>)
@@ -25,7 +25,8 @@ pub data Report {
   newly_aside: Set<PackId> = Set(),
 }
 
-// A pack that's caught up shows the levels that the rig holds for it.
+// A pack that's caught up shows the levels that the rig holds for it. If it was aside and was slow
+// to confirm, it's still aside.
 pub type CatchUpOutcome = caught_up | uncertain
 
 // How a catch-up ended. `outcomes` has each pack that it named.
@@ -70,21 +71,22 @@ pub fn Staged.abort(take self, known_packs: [PackId], timing: Timing) -> Report 
 }
 
 // Brings each pack to its levels in `look`. A pack obeys a rollback even if it never had a prepare.
+// With the report come the packs that confirmed within the prepare time.
 pub fn catch_up(
   number: BatchNumber,
   take look: Look,
   known_packs: [PackId],
   timing: Timing,
-) -> CatchUpReport {
+) -> (CatchUpReport, Set<PackId>) {
   ending = Round { batch: number, step: :roll_back, look }
-  silent = run_ending(ending, known_packs, timing)
+  tally = run_ending(ending, known_packs, timing)
 
   var outcomes = Map<PackId, CatchUpOutcome>()
   for pack, _ in ending.look {
-    outcomes[pack] = if silent.has(pack) { :uncertain } else { :caught_up }
+    outcomes[pack] = if tally.silent.has(pack) { :uncertain } else { :caught_up }
   }
 
-  CatchUpReport { batch: number, outcomes }
+  (CatchUpReport { batch: number, outcomes }, tally.prompt)
 }
 
 // Runs a cue's last round, and reports on it.
@@ -96,7 +98,7 @@ fn finish(
   known_packs: [PackId],
   timing: Timing,
 ) -> Report {
-  silent = run_ending(ending, known_packs, timing)
+  silent = run_ending(ending, known_packs, timing).silent
   confirmed: Outcome = if decision is :committed { :committed } else { :rolled_back }
   outcomes = list_outcomes(ending.look, silent, confirmed, skipped, unchanged)
   Report { batch: ending.batch, decision, outcomes, skipped: Set.of(skipped.keys()) }
@@ -152,10 +154,9 @@ fn list_outcomes(
   outcomes
 }
 
-// Returns the packs that didn't confirm the ending in time.
-fn run_ending(ending: Round, known_packs: [PackId], timing: Timing) -> Set<PackId> {
+fn run_ending(ending: Round, known_packs: [PackId], timing: Timing) -> Tally {
   last_words = LastWords(ending)
-  silent = ending.run(known_packs, timing).silent
+  tally = ending.run(known_packs, timing)
   last_words.withdraw()
-  silent
+  tally
 }

@@ -459,7 +459,8 @@ fn update_doubt(
 }
 
 // Sends each of these packs the levels that the rig holds for it, as one batch. Each that confirms
-// them in time is in service and out of doubt, whatever the others do.
+// them in time is out of doubt, whatever the others do. One that's aside returns to service only if
+// it confirms them within the prepare time as well, since a slower one would abort every cue.
 export fn Rig.catch_up(edit self, packs: Set<PackId>) waits -> CatchUpReport fails Refusal {
   // It's refused only if it names an unknown pack, or the numbers have run out.
   claim succeeds
@@ -516,11 +517,23 @@ export fn Rig.catch_up(edit self, packs: Set<PackId>) waits -> CatchUpReport fai
     }
   }
 
-  // Each pack's standing follows from its own outcome alone.
+  // No pack gets back into service that a cue couldn't have waited for, and none is put out of it.
+  claim every pack: PackId {
+    if @aside.has(pack) != (old @aside).has(pack) {
+      packs.has(pack)
+        and not @aside.has(pack)
+        and has_confirmed_within(pack, @last_batch, :roll_back, old @timing.prepare)
+    }
+  }
+
+  // Each pack's standing follows from its own answer alone.
   claim if succeeds {
     every pack: PackId {
       if result.outcomes.get(pack) is some(:caught_up) {
-        not @aside.has(pack) and not @in_doubt.has(pack) and @misses.count(pack) == 0
+        is_prompt = has_confirmed_within(pack, result.batch, :roll_back, old @timing.prepare)
+        @aside.has(pack) == ((old @aside).has(pack) and not is_prompt)
+          and not @in_doubt.has(pack)
+          and @misses.count(pack) == 0
       } else {
         @aside.has(pack) == (old @aside).has(pack)
           and @in_doubt.has(pack) == (packs.has(pack) or (old @in_doubt).has(pack))
@@ -553,11 +566,11 @@ export fn Rig.catch_up(edit self, packs: Set<PackId>) waits -> CatchUpReport fai
   held = look.select(@look, packs)
   @last_batch = @last_batch.checked_add(1) else fail Refusal.out_of_batch_numbers
 
-  report = batch.catch_up(@last_batch, held, @look.keys(), @timing)
+  (report, prompt) = batch.catch_up(@last_batch, held, @look.keys(), @timing)
   for pack, outcome in report.outcomes {
     match outcome {
       :caught_up => {
-        @aside.swap_remove(pack)
+        if prompt.has(pack) { @aside.swap_remove(pack) }
         @in_doubt.swap_remove(pack)
         @settled.add(pack)
         @misses.forget(pack)

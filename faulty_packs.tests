@@ -3,7 +3,7 @@
 import tasks
 import ./batch { CatchUpOutcome, Outcome, Report }
 import ./dimmer { Rig }
-import ./link { Link, Step }
+import ./link { Link, Reply, Step }
 import ./look { Cue, Level, PackId }
 import ./round { Timing }
 import ./theater { FakeLink, FakeTheater, Pack, Theater, timed }
@@ -186,4 +186,52 @@ test "a cue that's dropped during its commit zeroes a count" {
 
   Theater.install(2, Pack { ..healthy, deaf_to: [:prepare] })
   expect play(edit rig).decision == :aborted(Set.of([2])) and rig.aside().is_empty()
+}
+
+test "a pack that's too slow for any cue is caught up, but stays aside until it's repaired" {
+  var rig = new_rig(3, [])
+  Theater.install(2, Pack { ..healthy, latency: 40ms })
+  caught_up = catch_up_outcomes([2], [])
+  expect catch_up(edit rig, [2]) == caught_up and rig.aside().is_empty()
+
+  blocked = Report {
+    batch: 2,
+    decision: :aborted(Set.of([2])),
+    outcomes: outcomes_of(3, [], :rolled_back),
+  }
+
+  expect play(edit rig) == blocked
+  expect play(edit rig) == Report { ..blocked, batch: 3, newly_aside: Set.of([2]) }
+
+  expect catch_up(edit rig, [2]) == caught_up
+  expect rig.aside() == Set.of([2]) and rig.in_doubt().is_empty()
+
+  past = play(edit rig)
+  expect past.batch == 5 and past.decision == :committed and past.skipped == Set.of([2])
+
+  Theater.install(2, Pack { ..Theater.pack(2), latency: 0s })
+  expect catch_up(edit rig, [2]) == caught_up and rig.aside().is_empty()
+  expect Theater.pack(2).levels == [Level(5)] + List.filled(11, Level(0))
+}
+
+test "a pack returns to service if it confirms before both deadlines, and not at either" {
+  (confirm, delay, is_caught_up, is_back) = each(
+    (200ms, 49ms, true, true),
+    (200ms, 50ms, true, false),
+    (200ms, 199ms, true, false),
+    (200ms, 200ms, false, false),
+    (30ms, 29ms, true, true),
+    (30ms, 30ms, false, false),
+  )
+
+  var rig = Rig(new_rig(2, [0, 1]).look(), 0, Timing { ..timing, confirm })
+  rig.set_aside(Set.of([0]))
+
+  // Pack 1 keeps the round going, so the second copy is read too, and mustn't undo the first.
+  for time in [delay, delay + 20ms] {
+    Theater.inject(Reply { pack: 0, batch: 1, step: :roll_back }, time)
+  }
+
+  expect (catch_up(edit rig, [0, 1])[0] is :caught_up) == is_caught_up
+  expect rig.in_doubt().has(0) != is_caught_up and rig.aside().is_empty() == is_back
 }

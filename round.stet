@@ -18,9 +18,15 @@ pub data Timing {
 
 pub data Round { batch: BatchNumber, step: Step, look: Look }
 
-// How a round ended. `silent` has the packs that didn't confirm the step in time. `is_canceled`
-// means that the call was canceled before the round was over.
-pub data Tally { silent: Set<PackId>, is_canceled: Bool = false }
+// How a round ended.
+pub data Tally {
+  // The packs that didn't confirm the step in time.
+  silent: Set<PackId>,
+  // The packs that confirmed it soon enough to have met a prepare's deadline too.
+  prompt: Set<PackId>,
+  // The call was canceled before the round was over.
+  is_canceled: Bool = false,
+}
 
 // How one wait for a reply ended. `elapsed` counts from the start of the round. `is_quiet` means
 // that nothing came at all, not even a reply that the link's guard dropped.
@@ -81,6 +87,11 @@ pub fn Round.run(self, known_packs: [PackId], timing: Timing) -> Tally {
     result.silent.has(pack) == not has_confirmed_within(pack, @batch, @step, allowed)
   }
 
+  claim every pack, _ in @look {
+    result.silent.has(pack)
+      or result.prompt.has(pack) == has_confirmed_within(pack, @batch, @step, timing.prepare)
+  }
+
   claim result.silent.is_empty() or has_waited_out(@step, allowed)
   claim result.is_canceled == was_canceled_in(@step)
 
@@ -125,7 +136,7 @@ pub fn Round.run(self, known_packs: [PackId], timing: Timing) -> Tally {
 
   started = Clock.monotonic()
   limit = if @step is :prepare { timing.prepare } else { timing.confirm }
-  var silent = Set.of(@look.keys())
+  var silent = Set.of(@look.keys()), prompt = Set<PackId>()
   as_cleanup(() => @send_to_all())
   var first: Size = 0
   var resend_after = Clock.monotonic() - started + timing.resend
@@ -137,10 +148,14 @@ pub fn Round.run(self, known_packs: [PackId], timing: Timing) -> Tally {
 
     // This comes before the reply is looked at, so that a late one never counts.
     if heard.elapsed >= limit or heard.is_canceled {
-      return Tally { silent, is_canceled: heard.is_canceled }
+      return Tally { silent, prompt, is_canceled: heard.is_canceled }
     }
 
-    if heard.reply is some(reply) and @is_confirmed_by(reply) { silent.swap_remove(reply.pack) }
+    if heard.reply is some(reply) and @is_confirmed_by(reply) {
+      silent.swap_remove(reply.pack)
+      if heard.elapsed < timing.prepare { prompt.add(reply.pack) }
+    }
+
     if reads_left > 0 { reads_left -= 1 }
     if heard.elapsed >= resend_after and (heard.is_quiet or reads_left == 0) {
       first = (first + @look.size.ceil_div(turns)) % @look.size
@@ -150,7 +165,7 @@ pub fn Round.run(self, known_packs: [PackId], timing: Timing) -> Tally {
     }
   }
 
-  Tally { silent }
+  Tally { silent, prompt }
 }
 
 // Waits for one reply, until the round is `until` old. The rules about deadlines name this

@@ -25,14 +25,19 @@ fn Holds.is_held(self, id: PackId, batch: BatchNumber) -> Bool { @held.has((id, 
 const timing = Timing { prepare: 50ms, confirm: 100ms, resend: 20ms }
 const ids: List<PackId> = [0, 1, 2]
 
-table Health     | hears_prepare: Bool | hears_ending: Bool {
-  healthy        | true                | true
-  dead           | false               | false
-  misses_prepare | false               | true
-  misses_ending  | true                | false
+table Health     | hears_prepare: Bool | hears_ending: Bool | round_trip: Duration {
+  healthy        | true                | true               | 2ms
+  slow           | true                | true               | 54ms
+  dead           | false               | false              | 2ms
+  misses_prepare | false               | true               | 2ms
+  misses_ending  | true                | false              | 2ms
 }
 
-// When the call is dropped. A round trip takes 2 ms.
+fn Health.prepares_within(self, time: Duration) -> Bool { @hears_prepare and @round_trip < time }
+
+fn Health.confirms_within(self, time: Duration) -> Bool { @hears_ending and @round_trip < time }
+
+// When the call is dropped.
 table Drop           | time: Duration {
   at_once            | 1ms
   after_one_trip     | 3ms
@@ -74,7 +79,7 @@ fn Call.set_healths(self) {
     deaf_to = Step.all.filter(
       step => not if step is :prepare { health.hears_prepare } else { health.hears_ending }
     )
-    Theater.install(id, Pack { ..Theater.pack(id), deaf_to })
+    Theater.install(id, Pack { ..Theater.pack(id), deaf_to, latency: health.round_trip / 2 })
   }
 }
 
@@ -128,11 +133,10 @@ fn Model.cue(edit self, call: Call) -> Report {
   unchanged =
     in_service.filter(id => @is_changes_only and call.roles[id].is_held and @packs[id].is_known())
   asked = in_service.filter(id => not unchanged.has(id))
-  met = asked.filter(id => call.roles[id].health.hears_prepare and 2ms < dropped_at)
+  met = asked.filter(id => call.roles[id].health.prepares_within(min(timing.prepare, dropped_at)))
   missed = asked.filter(id => not met.has(id))
   decided_at = if missed.is_empty() { 2ms } else { timing.prepare }
-  confirmed =
-    asked.filter(id => call.roles[id].health.hears_ending and decided_at + 2ms < dropped_at)
+  confirmed = asked.filter(id => call.roles[id].health.confirms_within(dropped_at - decided_at))
 
   var report = Report {
     batch: @batch,
@@ -172,9 +176,11 @@ fn Model.catch_up(edit self, call: Call) -> CatchUpReport {
   @batch += 1
   var outcomes = Map<PackId, CatchUpOutcome>()
   for id in call.named() {
-    if call.roles[id].health.hears_ending and 2ms < call.time_allowed() {
+    health = call.roles[id].health
+    if health.confirms_within(call.time_allowed()) {
       outcomes[id] = :caught_up
-      @packs[id] = ModelPack { level: @packs[id].level }
+      is_aside = @packs[id].is_aside and not health.confirms_within(timing.prepare)
+      @packs[id] = ModelPack { level: @packs[id].level, is_aside }
     } else {
       outcomes[id] = :uncertain
       @packs[id].is_in_doubt = true
