@@ -143,6 +143,18 @@ pub fn Round.run(self, known_packs: [PackId], timing: Timing) -> Tally {
   var reads_left = reads_per_message * silent.size
 
   while not silent.is_empty() {
+    invariant every pack, _ in @look {
+      prompt.has(pack) == has_confirmed_within(pack, @batch, @step, timing.prepare)
+    }
+
+    invariant every Link.receive returned received {
+      if received is :ok(reply) { known_packs.has(reply.pack) and 1 <= reply.batch <= @batch }
+    }
+
+    invariant every Link.send(message) returned _ {
+      message.step == @step and @look.get(message.pack) == message.levels
+    }
+
     until = max(resend_after, Clock.monotonic() - started + glance)
     heard = @listen(known_packs, started, min(until, limit))
 
