@@ -89,6 +89,14 @@ test "on a link with a short queue, one catch-up brings back the healthy packs b
   expect rig.aside() == Set.of(dead)
 }
 
+test "a cue still reaches every healthy pack if a dropped cue's rollback has just filled the queue" {
+  dead = each(span(1, 47), span(0, 46), span(8, 31))
+  Theater.limit_queue(16)
+  var rig = new_rig(48, dead)
+  drop_after(25ms, edit rig)
+  expect play(edit rig).decision == :aborted(Set.of(dead))
+}
+
 type RigSize = Int where 2 <= it <= 64
 type Spare = Int where 0 <= it <= 4
 
