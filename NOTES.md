@@ -2,6 +2,7 @@
 
 ## Open questions about the spec
 - **Should a slow catch-up zero the count of a pack that's in service?** It does, as every confirmed catch-up has. So a console that catches up all of its packs between cues never lets a pack that's too slow for any prepare reach a limit of 2 or more. Catching up just the packs that are aside is safe.
+- **Are the last messages after a broken `Link` repeats, under rule 11?** They're taken not to be, and are sent once whatever the time. Holding them back after the deadline could leave the stage split.
 
 ## What must always hold
 1. Among the packs in service, a cue is all or none. When a batch ends, no pack that confirmed an outcome shows new levels while another shows old ones.
@@ -20,7 +21,6 @@
 Rounds
 - All the packs of a batch have the same deadline, which counts from the start of the round. A reply that's read at the deadline or later is late, and so is one that's read after a cancel.
 - A message is repeated to a pack that hasn't answered it until the round's deadline. A send that has begun by then may end after it.
-- The last messages that follow a broken `Link` belong to no round, and are sent whatever the time.
 - Repeats take turns at going first. Each time, they start a quarter of the round's packs, rounded up, further along its order, wrap around, and pass over those that have answered.
 - A repeat that's due is held back while replies are waiting to be read: until the link has been quiet for 100 microseconds, or two replies have been read for each message that was last sent.
 - A pack can't refuse a prepare, except by staying silent.

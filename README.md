@@ -42,7 +42,9 @@ async fn lights_up(link: &impl Link, last_batch: u64) -> Result<(), Box<dyn Erro
 
 - **An uncertain pack** is listed by `rig.in_doubt()` until it next confirms a batch. To send one just for that, catch it up.
 - **Keep `resend` longer than a round trip.** A shorter one sends repeats to packs whose answers are still on the way, and both the packs and your `Link` then have to work through those.
-- **Your link's send queue has to hold a quarter of a round's packs,** rounded up, so a queue of 16 serves 64 packs. Each time that messages are repeated, they start a quarter of the way further around the packs. So any four bursts in a row reach every healthy pack, whichever others are dead. For that, the queue has to empty within `resend`, and four bursts and their answers have to fit before the deadline. The timing above fits five in a prepare, which leaves one to spare if the queue is still full from the last call. What's sent just once, after a drop or an error, can still overflow the queue.
+- **Your link's send queue has to hold a quarter of a round's packs,** rounded up, so a queue of 16 serves 64 packs. Each time that messages are repeated, they start a quarter of the way further around the packs. So any four bursts in a row reach every healthy pack, whichever others are dead.
+  - The queue has to empty within `resend`, and four bursts and their answers have to fit in the prepare time, and in the confirm time. The timing above fits five in a prepare, which leaves one to spare if the queue is still full from the last call.
+  - What's sent just once, after a drop or an error, can still overflow the queue. After a drop, catch up `rig.in_doubt()`.
 - **Keep polling the future.** An answer counts from when it's read, so a console that stalls past the prepare deadline aborts the cue. The library drops `receive`'s future whenever it stops waiting, which shouldn't lose a reply.
 - **Across a restart,** batch numbers keep increasing only if you give `Rig::new` a `last_batch` at least as high as any that was used. Save `rig.last_batch()? + 1` before each cue or catch-up. The first number is `last_batch + 1`, so pass 0 for new packs.
 - **Dropping the future** aborts a batch that's still preparing, and sends the rollback once. A commit that has begun stands. The rig stays usable, and `rig.look()` has the levels that now apply. Nothing is confirmed or repeated after a drop, and `rig.in_doubt()` has each of the call's packs that hadn't confirmed the ending, except any that it left alone. A future that was never polled has done nothing.
