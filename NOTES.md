@@ -1,9 +1,5 @@
 # Notes
 
-## Open questions about the spec
-- **Should a slow catch-up zero the count of a pack that's in service?** It does, as every confirmed catch-up has. So a console that catches up all of its packs between cues never lets a pack that's too slow for any prepare reach a limit of 2 or more. Catching up just the packs that are aside is safe.
-- **Are the last messages after a broken `Link` repeats, under rule 11?** They're taken not to be, and are sent once whatever the time. Holding them back after the deadline could leave the stage split.
-
 ## What must always hold
 1. Among the packs in service, a cue is all or none. When a batch ends, no pack that confirmed an outcome shows new levels while another shows old ones.
 2. The packs that take part in a cue are those in service that it names and doesn't leave alone. It's committed exactly when they all acknowledged its prepare message in time. Otherwise it's aborted, the report names just those that didn't, and every pack that takes part is told to restore its old levels.
@@ -15,7 +11,7 @@
 8. A cue leaves a pack alone only while "changes only" is on, and only if the pack last confirmed the very levels that the cue asks of it. That pack is sent nothing in that batch, even after a drop or a broken link.
 9. A committed cue leaves the rig holding the same levels, whether "changes only" is on or off.
 10. Once a cue has finished preparing, dropping it makes no difference to any count, or to which packs are aside.
-11. No message is repeated after its round's deadline. Every pack is still sent its first message of each round, however late.
+11. No message is repeated after its round's deadline. Every pack is still sent its first message of each round, however late. The last messages after a broken `Link` aren't repeats, and are sent once whatever the time.
 
 ## Other rules
 Rounds
@@ -57,7 +53,7 @@ Catching up
 
 The limit on misses
 - The limit is from 1 to 255, or none, which is the default. Setting it, even to what it was, zeroes every pack's count.
-- A pack's count goes up by one when it misses a prepare deadline, and back to zero when it meets one or is caught up.
+- A pack's count goes up by one when it misses a prepare deadline, and back to zero when it meets one or is caught up, however slowly.
 - A console that stalls past the deadline counts a miss against each pack whose acknowledgment it hadn't read.
 - A pack that a cue leaves alone keeps its count, and doesn't count as having acknowledged the prepare.
 - A pack whose count reaches the limit is set aside as that cue ends, so it's still sent that cue's rollback.
