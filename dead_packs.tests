@@ -3,6 +3,10 @@
 import tasks
 import ./batch { CatchUpReport, Outcome, Report }
 import ./dimmer { Rig }
+import ./helpers {
+  dark_trio, deafen, drop_after, kill, play, repair, sent, sent_in, set, steps_in, test_timing,
+  trio,
+}
 import ./link { BatchNumber, Link, Message, Reply, Step }
 import ./look { Channel, Cue, Level, PackId }
 import ./round { Timing }
@@ -10,44 +14,12 @@ import ./theater { FakeLink, FakeTheater, Pack, Theater, timed }
 
 with Theater = FakeTheater(), Link = FakeLink {}
 
-const timing = Timing { prepare: 50ms, confirm: 100ms, resend: 20ms }
-const ids: List<PackId> = [1, 2, 3]
-
-fn new_rig(last_batch: BatchNumber = 0) -> Rig {
-  for id in ids { Theater.install(id, Pack { levels: [0, 0] }) }
-  Rig(Map.of(ids, id => (id, [0, 0])), last_batch, timing)
-}
-
-fn deafen(id: PackId, steps: [Step]) {
-  Theater.install(id, Pack { ..Theater.pack(id), deaf_to: steps })
-}
-
-fn kill(id: PackId) { deafen(id, Step.all) }
-
-fn repair(id: PackId) { deafen(id, []) }
-
-fn set(packs: [PackId], channel: Channel, level: Level) -> Cue {
-  Map.of(packs, pack => (pack, Map.of_pairs([(channel, level)])))
-}
-
-fn play(edit rig: Rig, cue: Cue) -> Report { timed(() => rig.run(cue)).0 }
-
-fn drop_after(time: Duration, edit rig: Rig, cue: Cue) {
-  _ = timed(() => tasks.limit_waits(time, () => rig.run(cue)))
-}
-
-// The messages of one batch, in the order that they were sent.
-fn sent_in(batch: BatchNumber) -> List<(PackId, Step)> {
-  messages = Link.send.calls.map(call => call.args.message)
-  messages.filter(message => message.batch == batch).map(message => (message.pack, message.step))
-}
-
 test "a pack is in doubt from an uncertain outcome until it next confirms one" {
-  var rig = new_rig()
+  var rig = dark_trio()
   expect rig.in_doubt().is_empty()
 
   deafen(3, each([Step.commit], Step.all))
-  _ = play(edit rig, set(ids, 0, 200))
+  _ = play(edit rig, set(trio, 0, 200))
   expect rig.in_doubt() == Set.of([3])
 
   _ = play(edit rig, set([1, 2], 0, 100))
@@ -55,7 +27,7 @@ test "a pack is in doubt from an uncertain outcome until it next confirms one" {
 
   // A rollback settles it as well as a commit does.
   deafen(3, each([], [Step.prepare]))
-  _ = play(edit rig, set(ids, 0, 50))
+  _ = play(edit rig, set(trio, 0, 50))
   expect rig.in_doubt().is_empty()
 }
 
@@ -63,25 +35,25 @@ test "a dropped cue leaves in doubt the packs that it names and that hadn't conf
   // It's dropped while it prepares, while it rolls back or while it commits.
   (deaf_to, time, doubted): (List<Step>, Duration, List<PackId>) =
     each((Step.all, 10ms, [2, 3]), (Step.all, 60ms, [3]), ([Step.commit], 10ms, [3]))
-  var rig = new_rig()
+  var rig = dark_trio()
   deafen(3, deaf_to)
-  drop_after(time, edit rig, set([2, 3], 0, 200))
+  _ = drop_after(time, () => rig.run(set([2, 3], 0, 200)))
   expect rig.in_doubt() == Set.of(doubted)
 }
 
 // Leaves the rig after batch 3, with pack 3 dead and aside.
 fn black_out_past_a_dead_pack() -> Rig {
-  var rig = new_rig()
-  expect play(edit rig, set(ids, 0, 200)).decision == :committed
+  var rig = dark_trio()
+  expect play(edit rig, set(trio, 0, 200)).decision == :committed
 
   kill(3)
-  blocked = play(edit rig, set(ids, 0, 0))
+  blocked = play(edit rig, set(trio, 0, 0))
   expect blocked.batch == 2 and blocked.decision == :aborted(Set.of([3]))
   expect blocked.outcomes.get(3) == Outcome.uncertain
   expect rig.in_doubt() == Set.of([3]) and rig.aside().is_empty()
 
   rig.set_aside(Set.of([3]))
-  (report, time) = timed(() => rig.run(set(ids, 0, 0)))
+  (report, time) = timed(() => rig.run(set(trio, 0, 0)))
   expect report == Report {
     batch: 3,
     decision: :committed,
@@ -89,7 +61,7 @@ fn black_out_past_a_dead_pack() -> Rig {
     skipped: Set.of([3]),
   }
 
-  expect sent_in(3) == [(1, :prepare), (2, :prepare), (1, :commit), (2, :commit)] and time == 4ms
+  expect steps_in(3) == [(1, :prepare), (2, :prepare), (1, :commit), (2, :commit)] and time == 4ms
   expect rig.look().values() == [[0, 0], [0, 0], [0, 0]]
   rig
 }
@@ -100,17 +72,17 @@ test "a blackout gets past a dead pack once that's set aside" { _ = black_out_pa
 fn change_a_pack_that_is_aside() -> Rig {
   var rig = black_out_past_a_dead_pack()
   (alone, time) = timed(() => rig.run(set([3], 1, 90)))
-  expect alone.batch == 4 and alone.decision == :committed and sent_in(4).is_empty() and time == 0s
+  expect alone.batch == 4 and alone.decision == :committed and steps_in(4).is_empty() and time == 0s
 
   kill(2)
-  expect play(edit rig, set(ids, 1, 10)) == Report {
+  expect play(edit rig, set(trio, 1, 10)) == Report {
     batch: 5,
     decision: :aborted(Set.of([2])),
     outcomes: Map.of_pairs([(1, :rolled_back), (2, :uncertain), (3, :uncertain)]),
     skipped: Set.of([3]),
   }
 
-  expect sent_in(5).all(((pack, _)) => pack != 3)
+  expect steps_in(5).all(((pack, _)) => pack != 3)
   expect rig.in_doubt() == Set.of([2, 3]) and rig.look().values() == [[0, 0], [0, 0], [0, 90]]
   rig
 }
@@ -120,24 +92,24 @@ test "the rig keeps a skipped pack's levels from a committed cue, and not from a
 }
 
 test "setting a pack aside, even twice, sends nothing, uses no number and raises no doubt" {
-  var rig = new_rig()
+  var rig = dark_trio()
   for _ in 0..2 { rig.set_aside(Set.of([3])) }
   expect rig.aside() == Set.of([3]) and rig.in_doubt().is_empty()
-  expect rig.last_batch() == 0 and Link.send never called
+  expect rig.last_batch() == 0 and sent().is_empty()
 
   // Only a cue that names it skips it.
   expect play(edit rig, set([1, 2], 0, 9)).skipped.is_empty() and rig.in_doubt().is_empty()
 }
 
 test "a call that names an unknown pack or channel is refused whole" {
-  var rig = new_rig()
+  var rig = dark_trio()
   expect rig.set_aside(Set.of([2, 9])) fails :unknown_pack(9)
   expect rig.aside().is_empty()
   expect rig.catch_up(Set.of([1, 9])) fails :unknown_pack(9)
 
   rig.set_aside(Set.of([3]))
   expect rig.run(set([3], 2, 1)) fails :unknown_channel(3, 2)
-  expect Link.send never called and rig.in_doubt().is_empty() and rig.last_batch() == 0
+  expect sent().is_empty() and rig.in_doubt().is_empty() and rig.last_batch() == 0
 }
 
 test "a repaired pack is caught up to the rig's levels, though another is still dead" {
@@ -150,17 +122,16 @@ test "a repaired pack is caught up to the rig's levels, though another is still 
 
   to_dead = Message { pack: 2, batch: 6, step: :roll_back, levels: [0, 0] }
   to_repaired = Message { pack: 3, batch: 6, step: :roll_back, levels: [0, 90] }
-  expect Link.send.calls.map(call => call.args.message).filter(message => message.batch == 6)
-    == [to_dead, to_repaired, to_dead, to_dead, to_dead, to_dead]
-  expect time == timing.confirm and Theater.pack(3).levels == [0, 90] and rig.look() == look
+  expect sent_in(6) == [to_dead, to_repaired, to_dead, to_dead, to_dead, to_dead]
+  expect time == test_timing.confirm and Theater.pack(3).levels == [0, 90] and rig.look() == look
   expect rig.aside().is_empty() and rig.in_doubt() == Set.of([2])
 
   _ = play(edit rig, set([3], 0, 1))
-  expect sent_in(7) == [(3, :prepare), (3, :commit)]
+  expect steps_in(7) == [(3, :prepare), (3, :commit)]
 }
 
 test "a pack stays aside until it confirms the very catch-up that's running" {
-  var rig = new_rig()
+  var rig = dark_trio()
   rig.set_aside(Set.of([3]))
   kill(3)
   first = rig.catch_up(Set.of([3]))
@@ -173,10 +144,10 @@ test "a pack stays aside until it confirms the very catch-up that's running" {
 }
 
 test "a pack that's aside can't answer its way into a batch that leaves it out" {
-  var rig = new_rig()
+  var rig = dark_trio()
   rig.set_aside(Set.of([3]))
   for step in Step.all { Theater.inject(Reply { pack: 3, batch: 1, step }, 1ms) }
-  expect play(edit rig, set(ids, 0, 9)).outcomes.get(3) == Outcome.uncertain
+  expect play(edit rig, set(trio, 0, 9)).outcomes.get(3) == Outcome.uncertain
 
   Theater.inject(Reply { pack: 3, batch: 2, step: :roll_back }, 1ms)
   expect rig.catch_up(Set.of([1])).outcomes.keys() == [1]
@@ -184,88 +155,88 @@ test "a pack that's aside can't answer its way into a batch that leaves it out" 
 }
 
 test "a dropped catch-up still brings back the packs that had confirmed it" {
-  var rig = new_rig()
+  var rig = dark_trio()
   rig.set_aside(Set.of([1, 3]))
   for id in [PackId(2), 3] { kill(id) }
-  (_, time) = timed(() => tasks.limit_waits(10ms, () => rig.catch_up(Set.of(ids))))
-  expect time == 10ms and sent_in(1) == ids.map(id => (id, Step.roll_back))
+  (_, time) = timed(() => drop_after(10ms, () => rig.catch_up(Set.of(trio))))
+  expect time == 10ms and steps_in(1) == trio.map(id => (id, Step.roll_back))
   expect rig.aside() == Set.of([3]) and rig.in_doubt() == Set.of([2, 3])
 }
 
 test "an empty catch-up uses up a number, and one with no number left changes nothing" {
-  var rig = new_rig(last_batch: u64.max_value() - 1)
+  var rig = dark_trio(last_batch: u64.max_value() - 1)
   rig.set_aside(Set.of([3]))
   expect rig.catch_up(Set()) == CatchUpReport { batch: u64.max_value(), outcomes: Map() }
   expect rig.catch_up(Set.of([3])) fails :out_of_batch_numbers
-  expect Link.send never called and rig.aside() == Set.of([3]) and rig.in_doubt().is_empty()
+  expect sent().is_empty() and rig.aside() == Set.of([3]) and rig.in_doubt().is_empty()
 }
 
 // Plays a cue of all three packs, in which pack 3 misses the prepare but confirms the rollback.
 fn miss_once(edit rig: Rig) -> Report {
   deafen(3, [:prepare])
-  report = play(edit rig, set(ids, 0, 9))
+  report = play(edit rig, set(trio, 0, 9))
   repair(3)
   report
 }
 
 test "a pack is set aside when its misses in a row reach the limit" {
-  var rig = new_rig()
+  var rig = dark_trio()
   rig.set_miss_limit(2)
   expect miss_once(edit rig).newly_aside.is_empty()
-  met = play(edit rig, set(ids, 0, 9))
+  met = play(edit rig, set(trio, 0, 9))
   expect met.decision == :committed and met.newly_aside.is_empty()
   expect miss_once(edit rig).newly_aside.is_empty()
   expect miss_once(edit rig) == Report {
     batch: 4,
     decision: :aborted(Set.of([3])),
-    outcomes: Map.of(ids, id => (id, Outcome.rolled_back)),
+    outcomes: Map.of(trio, id => (id, Outcome.rolled_back)),
     newly_aside: Set.of([3]),
   }
 
   expect rig.aside() == Set.of([3]) and rig.in_doubt().is_empty() and rig.last_batch() == 4
 
-  next = play(edit rig, set(ids, 0, 9))
+  next = play(edit rig, set(trio, 0, 9))
   expect next.batch == 5 and next.decision == :committed and next.skipped == Set.of([3])
   expect next.newly_aside.is_empty() and rig.in_doubt() == Set.of([3])
 }
 
 test "a cue that no pack acknowledges sets none aside" {
-  var rig = new_rig()
+  var rig = dark_trio()
   rig.set_miss_limit(1)
-  for id in ids { kill(id) }
-  expect play(edit rig, set(ids, 0, 9)).decision == :aborted(Set.of(ids))
-  expect rig.in_doubt() == Set.of(ids) and rig.aside().is_empty()
+  for id in trio { kill(id) }
+  expect play(edit rig, set(trio, 0, 9)).decision == :aborted(Set.of(trio))
+  expect rig.in_doubt() == Set.of(trio) and rig.aside().is_empty()
 
-  for id in ids { repair(id) }
-  expect rig.catch_up(Set.of(ids)).batch == 2 and rig.in_doubt().is_empty()
+  for id in trio { repair(id) }
+  expect rig.catch_up(Set.of(trio)).batch == 2 and rig.in_doubt().is_empty()
 }
 
 test "a cue that's dropped while preparing sets no pack aside, and sends nothing to one that's aside" {
-  var rig = new_rig()
+  var rig = dark_trio()
   rig.set_miss_limit(1)
   rig.set_aside(Set.of([3]))
   kill(2)
-  drop_after(10ms, edit rig, set(ids, 0, 50))
-  expect sent_in(1) == [(1, :prepare), (2, :prepare), (1, :roll_back), (2, :roll_back)]
-  expect rig.in_doubt() == Set.of(ids) and rig.aside() == Set.of([3])
+  _ = drop_after(10ms, () => rig.run(set(trio, 0, 50)))
+  expect steps_in(1) == [(1, :prepare), (2, :prepare), (1, :roll_back), (2, :roll_back)]
+  expect rig.in_doubt() == Set.of(trio) and rig.aside() == Set.of([3])
   expect rig.look().values() == [[0, 0], [0, 0], [0, 0]]
 }
 
 test "a cue that's dropped in its last round adds to a count or zeroes it" {
-  var rig = new_rig()
+  var rig = dark_trio()
   rig.set_miss_limit(2)
   _ = miss_once(edit rig)
 
   // Pack 3 has missed the prepare deadline by then, or has met it.
   has_missed = each(true, false)
   deafen(3, if has_missed { Step.all } else { [Step.commit] })
-  drop_after(60ms, edit rig, set(ids, 0, 50))
+  _ = drop_after(60ms, () => rig.run(set(trio, 0, 50)))
   expect rig.aside().has(3) == has_missed
   expect miss_once(edit rig).newly_aside.is_empty()
 }
 
 test "a cue that only a skipped pack could have acknowledged changes no count" {
-  var rig = new_rig()
+  var rig = dark_trio()
   rig.set_miss_limit(1)
   rig.set_aside(Set.of([1]))
   kill(3)
@@ -275,7 +246,7 @@ test "a cue that only a skipped pack could have acknowledged changes no count" {
 type Interlude = new_limit | catch_up | failed_catch_up | cue_without_it
 
 test "a count is zeroed by setting the limit or by being caught up, and otherwise kept" {
-  var rig = new_rig()
+  var rig = dark_trio()
   rig.set_miss_limit(2)
   _ = miss_once(edit rig)
 
@@ -292,7 +263,7 @@ test "a count is zeroed by setting the limit or by being caught up, and otherwis
 
 test "the highest limit takes 255 misses, and without one no number of them is enough" {
   has_limit = each(true, false)
-  var rig = new_rig()
+  var rig = dark_trio()
   rig.set_miss_limit(255)
   if not has_limit { rig.set_miss_limit(none) }
   for count in 1..=300 {

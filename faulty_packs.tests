@@ -3,52 +3,16 @@
 import tasks
 import ./batch { CatchUpOutcome, Outcome, Report }
 import ./dimmer { Rig }
+import ./helpers {
+  catch_up, deafen, drop_after, instant, instant_rig, outcomes_of, play_next, readme_timing, sent,
+  span,
+}
 import ./link { Link, Reply, Step }
 import ./look { Cue, Level, PackId }
 import ./round { Timing }
 import ./theater { FakeLink, FakeTheater, Pack, Theater, timed }
 
 with Theater = FakeTheater(), Link = FakeLink {}
-
-const timing = Timing { prepare: 50ms, confirm: 200ms, resend: 10ms }
-const healthy = Pack { levels: List.filled(12, 0), latency: 0s }
-
-fn span(first: Int, last: Int) -> List<PackId> {
-  List.filled_by(last - first + 1, at => PackId(first + at))
-}
-
-// The packs are numbered from 0.
-fn new_rig(count: Int, dead: [PackId]) -> Rig {
-  ids = span(0, count - 1)
-  for id in ids {
-    Theater.install(id, Pack { ..healthy, deaf_to: if dead.has(id) { Step.all } else { [] } })
-  }
-
-  var rig = Rig(Map.of(ids, id => (id, healthy.levels)), 0, timing)
-  rig.set_miss_limit(2)
-  rig
-}
-
-// Sets channel 0 of every pack to the batch's own number.
-fn next_cue(rig: Rig) -> Cue {
-  Map.of(rig.look().keys(), id => (id, Map.of_pairs([(0, Level(rig.last_batch() + 1))])))
-}
-
-fn play(edit rig: Rig) -> Report {
-  cue = next_cue(rig)
-  timed(() => rig.run(cue)).0
-}
-
-fn drop_after(time: Duration, edit rig: Rig) { _ = tasks.limit_waits(time, () => play(edit rig)) }
-
-fn catch_up(edit rig: Rig, packs: [PackId]) -> Map<PackId, CatchUpOutcome> {
-  timed(() => rig.catch_up(Set.of(packs))).0.outcomes
-}
-
-// The dead packs are uncertain, and the others have the outcome `confirmed`.
-fn outcomes_of(count: Int, dead: [PackId], confirmed: Outcome) -> Map<PackId, Outcome> {
-  Map.of(span(0, count - 1), id => (id, if dead.has(id) { :uncertain } else { confirmed }))
-}
 
 fn catch_up_outcomes(named: [PackId], dead: [PackId]) -> Map<PackId, CatchUpOutcome> {
   Map.of(named, id => (id, if dead.has(id) { :uncertain } else { :caught_up }))
@@ -63,9 +27,9 @@ fn expect_to_get_past(edit rig: Rig, dead: [PackId]) {
     outcomes: outcomes_of(count, dead, :rolled_back),
   }
 
-  expect play(edit rig) == blocked
-  expect play(edit rig) == Report { ..blocked, batch: 2, newly_aside: Set.of(dead) }
-  expect play(edit rig) == Report {
+  expect play_next(edit rig) == blocked
+  expect play_next(edit rig) == Report { ..blocked, batch: 2, newly_aside: Set.of(dead) }
+  expect play_next(edit rig) == Report {
     batch: 3,
     decision: :committed,
     outcomes: outcomes_of(count, dead, :committed),
@@ -76,25 +40,25 @@ fn expect_to_get_past(edit rig: Rig, dead: [PackId]) {
 test "on a link with a short queue, just the dead packs are missed and set aside" {
   dead = each(span(8, 31), span(0, 15), span(0, 7) + span(40, 47))
   Theater.limit_queue(16)
-  var rig = new_rig(48, dead)
+  var rig = instant_rig(48, dead, limit: 2)
   expect_to_get_past(edit rig, dead)
 }
 
 test "on a link with a short queue, one catch-up brings back the healthy packs behind dead ones" {
   dead = span(8, 31)
   Theater.limit_queue(16)
-  var rig = new_rig(48, dead)
+  var rig = instant_rig(48, dead, limit: 2)
   rig.set_aside(Set.of(span(8, 47)))
-  expect catch_up(edit rig, span(8, 47)) == catch_up_outcomes(span(8, 47), dead)
+  expect catch_up(edit rig, span(8, 47)).outcomes == catch_up_outcomes(span(8, 47), dead)
   expect rig.aside() == Set.of(dead)
 }
 
 test "a cue still reaches every healthy pack if a dropped cue's rollback has just filled the queue" {
   dead = each(span(1, 47), span(0, 46), span(8, 31))
   Theater.limit_queue(16)
-  var rig = new_rig(48, dead)
-  drop_after(25ms, edit rig)
-  expect play(edit rig).decision == :aborted(Set.of(dead))
+  var rig = instant_rig(48, dead, limit: 2)
+  _ = drop_after(25ms, () => play_next(edit rig))
+  expect play_next(edit rig).decision == :aborted(Set.of(dead))
 }
 
 type RigSize = Int where 2 <= it <= 64
@@ -119,28 +83,28 @@ test "whichever packs are dead, a queue for a quarter of the packs reaches the r
   Theater.limit_queue(count.ceil_div(4) + spare)
 
   // At first they only die once they've prepared, so that the commit has to get past them too.
-  var rig = new_rig(count, [])
-  for id in dead { Theater.install(id, Pack { ..healthy, deaf_to: [:commit] }) }
-  expect play(edit rig).outcomes == outcomes_of(count, dead, :committed)
+  var rig = instant_rig(count, limit: 2)
+  for id in dead { deafen(id, [:commit]) }
+  expect play_next(edit rig).outcomes == outcomes_of(count, dead, :committed)
 
-  rig = new_rig(count, dead)
+  rig = instant_rig(count, dead, limit: 2)
   if not dead.is_empty() { expect_to_get_past(edit rig, dead) }
 
   rig.set_aside(Set.of(ids))
-  expect catch_up(edit rig, ids) == catch_up_outcomes(ids, dead)
+  expect catch_up(edit rig, ids).outcomes == catch_up_outcomes(ids, dead)
   expect rig.aside() == Set.of(dead)
 }
 
 // When each send of this step began.
 fn times_of(step: Step) -> List<MonotonicTime> {
-  Theater.sends().filter(((_, message)) => message.step == step).map(((time, _)) => time)
+  Theater.sends().filter(send => send.message.step == step).map(send => send.began)
 }
 
 test "slow repeats stop at the deadline, and don't hold up the rollback" {
   dead = span(1, 29)
   Theater.set_send_ms(1)
-  var rig = new_rig(30, dead)
-  expect play(edit rig) == Report {
+  var rig = instant_rig(30, dead, limit: 2)
+  expect play_next(edit rig) == Report {
     batch: 1,
     decision: :aborted(Set.of(dead)),
     outcomes: outcomes_of(30, dead, :rolled_back),
@@ -154,53 +118,53 @@ test "slow repeats stop at the deadline, and don't hold up the rollback" {
 
 test "every pack is sent its first message, even after the deadline" {
   Theater.set_send_ms(1)
-  var rig = new_rig(60, [])
-  expect play(edit rig) == Report {
+  var rig = instant_rig(60, limit: 2)
+  expect play_next(edit rig) == Report {
     batch: 1,
     decision: :aborted(Set.of(span(0, 59))),
     outcomes: outcomes_of(60, [], :rolled_back),
   }
 
-  prepared = Theater.sends().map(((_, message)) => message).filter(sent => sent.step is :prepare)
-  expect prepared.map(sent => sent.pack) == span(0, 59) and rig.aside().is_empty()
+  prepared = sent().filter(message => message.step is :prepare)
+  expect prepared.map(message => message.pack) == span(0, 59) and rig.aside().is_empty()
   expect times_of(:prepare)[59] - times_of(:prepare)[0] == 59ms
 }
 
 test "a console that drops slow cues gets past a dead pack" {
-  var rig = new_rig(3, [2])
-  drop_after(100ms, edit rig)
+  var rig = instant_rig(3, dead: [2], limit: 2)
+  _ = drop_after(100ms, () => play_next(edit rig))
   expect rig.aside().is_empty()
-  drop_after(100ms, edit rig)
+  _ = drop_after(100ms, () => play_next(edit rig))
   expect rig.aside() == Set.of([2]) and rig.in_doubt() == Set.of([2])
 
-  report = tasks.limit_waits(100ms, () => play(edit rig))
+  report = drop_after(100ms, () => play_next(edit rig))
   expect report.batch == 3 and report.decision == :committed and report.skipped == Set.of([2])
 }
 
 test "cues that are dropped while preparing never set a pack aside" {
   time = each(20ms, 49ms)
-  var rig = new_rig(3, [2])
-  for _ in 0..20 { drop_after(time, edit rig) }
+  var rig = instant_rig(3, dead: [2], limit: 2)
+  for _ in 0..20 { _ = drop_after(time, () => play_next(edit rig)) }
   expect rig.last_batch() == 20 and rig.aside().is_empty()
 }
 
 test "a cue that's dropped during its commit zeroes a count" {
-  var rig = new_rig(3, [])
-  Theater.install(2, Pack { ..healthy, deaf_to: [:prepare] })
-  expect play(edit rig).outcomes.get(2) == Outcome.rolled_back
+  var rig = instant_rig(3, limit: 2)
+  deafen(2, [:prepare])
+  expect play_next(edit rig).outcomes.get(2) == Outcome.rolled_back
 
-  Theater.install(2, Pack { ..healthy, deaf_to: [:commit] })
-  drop_after(100ms, edit rig)
+  deafen(2, [:commit])
+  _ = drop_after(100ms, () => play_next(edit rig))
 
-  Theater.install(2, Pack { ..healthy, deaf_to: [:prepare] })
-  expect play(edit rig).decision == :aborted(Set.of([2])) and rig.aside().is_empty()
+  deafen(2, [:prepare])
+  expect play_next(edit rig).decision == :aborted(Set.of([2])) and rig.aside().is_empty()
 }
 
 test "a pack that's too slow for any cue is caught up, but stays aside until it's repaired" {
-  var rig = new_rig(3, [])
-  Theater.install(2, Pack { ..healthy, latency: 40ms })
+  var rig = instant_rig(3, limit: 2)
+  Theater.install(2, Pack { ..instant, latency: 40ms })
   caught_up = catch_up_outcomes([2], [])
-  expect catch_up(edit rig, [2]) == caught_up and rig.aside().is_empty()
+  expect catch_up(edit rig, [2]).outcomes == caught_up and rig.aside().is_empty()
 
   blocked = Report {
     batch: 2,
@@ -208,17 +172,17 @@ test "a pack that's too slow for any cue is caught up, but stays aside until it'
     outcomes: outcomes_of(3, [], :rolled_back),
   }
 
-  expect play(edit rig) == blocked
-  expect play(edit rig) == Report { ..blocked, batch: 3, newly_aside: Set.of([2]) }
+  expect play_next(edit rig) == blocked
+  expect play_next(edit rig) == Report { ..blocked, batch: 3, newly_aside: Set.of([2]) }
 
-  expect catch_up(edit rig, [2]) == caught_up
+  expect catch_up(edit rig, [2]).outcomes == caught_up
   expect rig.aside() == Set.of([2]) and rig.in_doubt().is_empty()
 
-  past = play(edit rig)
+  past = play_next(edit rig)
   expect past.batch == 5 and past.decision == :committed and past.skipped == Set.of([2])
 
   Theater.install(2, Pack { ..Theater.pack(2), latency: 0s })
-  expect catch_up(edit rig, [2]) == caught_up and rig.aside().is_empty()
+  expect catch_up(edit rig, [2]).outcomes == caught_up and rig.aside().is_empty()
   expect Theater.pack(2).levels == [Level(5)] + List.filled(11, Level(0))
 }
 
@@ -232,7 +196,7 @@ test "a pack returns to service if it confirms before both deadlines, and not at
     (30ms, 30ms, false, false),
   )
 
-  var rig = Rig(new_rig(2, [0, 1]).look(), 0, Timing { ..timing, confirm })
+  var rig = Rig(instant_rig(2, dead: [0, 1]).look(), 0, Timing { ..readme_timing, confirm })
   rig.set_aside(Set.of([0]))
 
   // Pack 1 keeps the round going, so the second copy is read too, and mustn't undo the first.
@@ -240,6 +204,6 @@ test "a pack returns to service if it confirms before both deadlines, and not at
     Theater.inject(Reply { pack: 0, batch: 1, step: :roll_back }, time)
   }
 
-  expect (catch_up(edit rig, [0, 1])[0] is :caught_up) == is_caught_up
+  expect (catch_up(edit rig, [0, 1]).outcomes[0] is :caught_up) == is_caught_up
   expect rig.in_doubt().has(0) != is_caught_up and rig.aside().is_empty() == is_back
 }

@@ -43,6 +43,9 @@ fn take_loss(edit losses: List<Step>, step: Step) -> Bool {
 type Packet = to_pack(Message) | to_console(Reply)
 type InFlight { arrives: MonotonicTime, packet: Packet }
 
+// A message that the link was given, even if it then lost it or broke.
+pub data Send { began: MonotonicTime, message: Message }
+
 pub type FakeTheater {
   packs: Map<PackId, Pack> = Map(),
   in_flight: List<InFlight> = [],
@@ -51,8 +54,7 @@ pub type FakeTheater {
   calls_until_break: Int? = none,
   time_per_read: Duration = 0s,
   ms_per_send: Size = 0,
-  // Each message that the link was given, and when that send began.
-  sends: List<(MonotonicTime, Message)> = [],
+  sends: List<Send> = [],
   queue_size: Size? = none,
   // When each message in the send queue will have gone out.
   departures: List<MonotonicTime> = [],
@@ -70,6 +72,7 @@ pub shared port Theater = FakeTheater {
   read_time,
   set_send_ms,
   send_ms,
+  note_send,
   sends,
   limit_queue,
   post,
@@ -83,7 +86,6 @@ fn FakeTheater.install(edit self, id: PackId, pack: Pack) { @packs[id] = pack }
 fn FakeTheater.pack(self, id: PackId) -> Pack { @packs.get(id) else panic("no such pack") }
 
 fn FakeTheater.post(edit self, message: Message) {
-  @sends.push((Clock.monotonic(), message))
   queued_for = @enqueue() else return
   edit pack = @packs.get(message.pack) else panic("no such pack")
   if pack.deaf_to.has(message.step) or take_loss(edit pack.lost_messages, message.step) { return }
@@ -135,7 +137,11 @@ fn FakeTheater.set_send_ms(edit self, ms: Size) { @ms_per_send = ms }
 
 fn FakeTheater.send_ms(self) -> Size { @ms_per_send }
 
-fn FakeTheater.sends(self) -> List<(MonotonicTime, Message)> { @sends }
+fn FakeTheater.note_send(edit self, message: Message) {
+  @sends.push(Send { began: Clock.monotonic(), message })
+}
+
+fn FakeTheater.sends(self) -> List<Send> { @sends }
 
 fn FakeTheater.launch(edit self, packet: Packet, latency: Duration) {
   if @goes_wrong("lost packet") { return }
@@ -194,6 +200,7 @@ pub data FakeLink {}
 
 pub FakeLink is Link {
   fn send(self, message: Message) {
+    Theater.note_send(message)
     if Theater.is_breaking() { panic("the link broke") }
     Theater.post(message)
     if Theater.send_ms() > 0 { Sim.delay(Theater.send_ms()) }
