@@ -1,14 +1,12 @@
 // How a cue leaves alone the packs that it doesn't change.
 
-import tasks
 import ./batch { Decision, Outcome, Report }
 import ./dimmer { Rig }
 import ./helpers {
-  catch_up, dark_trio, deafen, drop_after, kill, play, repair, sent, sent_in, trio,
+  catch_up, dark_trio, deafen, drop_after, kill, on_stage, play, repair, sent, sent_in, trio,
 }
 import ./link { BatchNumber, Link, Reply, Step }
 import ./look { Channel, Cue, Level, PackId }
-import ./round { Timing }
 import ./theater { FakeLink, FakeTheater, Pack, Theater, timed }
 
 with Theater = FakeTheater(), Link = FakeLink {}
@@ -152,7 +150,7 @@ test "a new rig leaves no pack alone until it has confirmed a batch, whatever lo
   _ = play(edit rig, Map.of_pairs([(1, Map())]))
   expect play(edit rig, set_each(0, [0; 3]))
     == report_of(rig.last_batch(), :committed, [:unchanged, :committed, :committed])
-  expect trio.all(id => Theater.pack(id).levels == [0, 0])
+  expect on_stage(trio) == [[0, 0], [0, 0], [0, 0]]
 }
 
 test "a pack that's left alone can't answer its way into the batch" {

@@ -1,16 +1,14 @@
 // How a show carries on past a dead pack, and gets it back.
 
-import tasks
 import ./batch { CatchUpReport, Outcome, Report }
 import ./dimmer { Rig }
 import ./helpers {
   dark_trio, deafen, drop_after, kill, play, repair, sent, sent_in, set, steps_in, test_timing,
   trio,
 }
-import ./link { BatchNumber, Link, Message, Reply, Step }
-import ./look { Channel, Cue, Level, PackId }
-import ./round { Timing }
-import ./theater { FakeLink, FakeTheater, Pack, Theater, timed }
+import ./link { Link, Message, Reply, Step }
+import ./look { PackId }
+import ./theater { FakeLink, FakeTheater, Theater, timed }
 
 with Theater = FakeTheater(), Link = FakeLink {}
 

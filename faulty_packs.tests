@@ -1,6 +1,5 @@
 // A faulty pack mustn't hurt the healthy ones. These run on README.md's timing, with a limit of 2.
 
-import tasks
 import ./batch { CatchUpOutcome, Outcome, Report }
 import ./dimmer { Rig }
 import ./helpers {
@@ -8,9 +7,9 @@ import ./helpers {
   span,
 }
 import ./link { Link, Reply, Step }
-import ./look { Cue, Level, PackId }
+import ./look { Level, PackId }
 import ./round { Timing }
-import ./theater { FakeLink, FakeTheater, Pack, Theater, timed }
+import ./theater { FakeLink, FakeTheater, Pack, Theater }
 
 with Theater = FakeTheater(), Link = FakeLink {}
 

@@ -13,6 +13,7 @@ pub const test_timing = Timing { prepare: 50ms, confirm: 100ms, resend: 20ms }
 pub const readme_timing = Timing { prepare: 50ms, confirm: 200ms, resend: 10ms }
 
 pub const dark = Pack { levels: [0, 0] }
+pub const eager = Pack { ..dark, is_eager: true }
 
 // It has twelve channels, and answers at once.
 pub const instant = Pack { levels: List.filled(12, 0), latency: 0s }
@@ -53,6 +54,9 @@ pub fn deafen(id: PackId, steps: [Step]) {
 pub fn kill(id: PackId) { deafen(id, Step.all) }
 
 pub fn repair(id: PackId) { deafen(id, []) }
+
+// The levels that these packs really show.
+pub fn on_stage(packs: [PackId]) -> List<List<Level>> { packs.map(id => Theater.pack(id).levels) }
 
 // Sets the same channel of each of these packs.
 pub fn set(packs: [PackId], channel: Channel, level: Level) -> Cue {

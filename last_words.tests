@@ -3,22 +3,19 @@
 import sim
 import tasks
 import ./dimmer { Rig }
+import ./helpers { on_stage, sent, set, test_timing, trio }
 import ./link { BatchNumber, Link, Step }
 import ./look { Level, PackId }
-import ./round { Timing }
 import ./theater { FakeLink, FakeTheater, Pack, Theater, idle_for }
 
 with Theater = FakeTheater(), Link = FakeLink {}
 
-const timing = Timing { prepare: 50ms, confirm: 100ms, resend: 20ms }
-const ids: List<PackId> = [1, 2, 3]
-
 // Sets channel 0 of every pack from a new rig, and returns false if the call was stopped.
 fn run_cue(last_batch: BatchNumber, level: Level, aside: [PackId] = []) -> Bool {
   _ = tasks.isolated(() => {
-    var rig = Rig(Map.of(ids, id => (id, [0, Level(id)])), last_batch, timing)
+    var rig = Rig(Map.of(trio, id => (id, [0, Level(id)])), last_batch, test_timing)
     rig.set_aside(Set.of(aside))
-    rig.run(Map.of(ids, id => (id, Map.of_pairs([(0, level)]))))
+    rig.run(set(trio, 0, level))
   }) catch tasks.StopReport(_) {
     return false
   }
@@ -28,7 +25,7 @@ fn run_cue(last_batch: BatchNumber, level: Level, aside: [PackId] = []) -> Bool 
 
 fn expect_all_at(batch: BatchNumber, step: Step, level: Level) {
   idle_for(10ms)
-  for id in ids {
+  for id in trio {
     pack = Theater.pack(id)
     expect (pack.batch, pack.step, pack.levels) == (batch, step, [level, Level(id)])
   }
@@ -37,7 +34,7 @@ fn expect_all_at(batch: BatchNumber, step: Step, level: Level) {
 fn set_up(last_batch: BatchNumber, is_third_mute: Bool) {
   sim.set_max_delay(0ms)
   sim.allow_panics(1)
-  for id in ids {
+  for id in trio {
     is_mute = is_third_mute and id == 3
     Theater.install(id, Pack {
       levels: [0, Level(id)],
@@ -84,25 +81,25 @@ test "whichever call breaks in a cue, a pack that's aside is sent nothing" {
 
   idle_for(10ms)
   level: Level = if good_calls < 4 { 0 } else { 9 }
-  expect ids.map(id => Theater.pack(id).levels) == [[level, 1], [0, 2], [level, 3]]
-  expect Link.send.calls.all(call => call.args.message.pack != 2)
+  expect on_stage(trio) == [[level, 1], [0, 2], [level, 3]]
+  expect sent().all(message => message.pack != 2)
 }
 
 test "whichever call breaks in a cue, a pack that's left alone is sent nothing" {
   set_up(0, is_third_mute: false)
   good_calls = each(0..8)
   expect tasks.isolated(() => {
-    var rig = Rig(Map.of(ids, id => (id, [0, Level(id)])), 0, timing)
+    var rig = Rig(Map.of(trio, id => (id, [0, Level(id)])), 0, test_timing)
     rig.set_changes_only(true)
-    _ = rig.catch_up(Set.of(ids))
+    _ = rig.catch_up(Set.of(trio))
     Theater.break_after(good_calls)
-    rig.run(Map.of(ids, id => (id, Map.of_pairs([(0, if id == 2 { 0 } else { 9 })]))))
+    rig.run(Map.of(trio, id => (id, Map.of_pairs([(0, if id == 2 { 0 } else { 9 })]))))
   }) fails tasks.StopReport { .. }
 
   idle_for(10ms)
   level: Level = if good_calls < 4 { 0 } else { 9 }
-  expect ids.map(id => Theater.pack(id).levels) == [[level, 1], [0, 2], [level, 3]]
-  expect Link.send.calls.all(call => call.args.message.batch == 1 or call.args.message.pack != 2)
+  expect on_stage(trio) == [[level, 1], [0, 2], [level, 3]]
+  expect sent().all(message => message.batch == 1 or message.pack != 2)
 }
 
 test "whichever call breaks in a catch-up, just its own packs are sent the rig's levels" {
@@ -110,15 +107,14 @@ test "whichever call breaks in a catch-up, just its own packs are sent the rig's
   set_up(last_batch, is_third_mute: false)
   Theater.break_after(each(0..4))
   expect tasks.isolated(() => {
-    var rig = Rig(Map.of(ids, id => (id, [7, Level(id)])), last_batch, timing)
+    var rig = Rig(Map.of(trio, id => (id, [7, Level(id)])), last_batch, test_timing)
     rig.set_aside(Set.of([2, 3]))
     rig.catch_up(Set.of([1, 3]))
   }) fails tasks.StopReport { .. }
 
   idle_for(10ms)
-  expect ids.map(id => Theater.pack(id).levels) == [[7, 1], [0, 2], [7, 3]]
-  expect Link.send.calls.all(call => {
-    message = call.args.message
+  expect on_stage(trio) == [[7, 1], [0, 2], [7, 3]]
+  expect sent().all(message => {
     message.pack != 2 and message.batch == last_batch + 1 and message.step is :roll_back
   })
 }

@@ -1,24 +1,21 @@
+import ./helpers { sent, test_timing }
 import ./theater { FakeLink, FakeTheater, Pack, Theater, timed }
 
 with Theater = FakeTheater(), Link = FakeLink {}
-
-const timing = Timing { prepare: 50ms, confirm: 100ms, resend: 20ms }
 
 // Runs a round of batch 7 on a healthy pack 1 and the given pack 2. Pack 3 is left out of it.
 fn run_with(second: Pack, step: Step = :prepare) -> (List<PackId>, Duration) {
   Theater.install(1, Pack { levels: [0] })
   Theater.install(2, second)
   round = Round { batch: 7, step, look: Map.of_pairs([(1, [11]), (2, [22])]) }
-  timed(() => round.run([1, 2, 3], timing).silent.keys())
+  timed(() => round.run([1, 2, 3], test_timing).silent.keys())
 }
 
-fn sent_to(pack: PackId) -> Int {
-  Link.send.calls.count(call => call.args.message.pack == pack)
-}
+fn sent_to(pack: PackId) -> Int { sent().count(message => message.pack == pack) }
 
 test "a round ends as soon as every pack has answered" {
   expect run_with(Pack { levels: [0], latency: 4ms }) == ([], 8ms)
-  expect Link.send.calls.map(call => call.args.message) == [
+  expect sent() == [
     Message { pack: 1, batch: 7, step: :prepare, levels: [11] },
     Message { pack: 2, batch: 7, step: :prepare, levels: [22] },
   ]

@@ -6,9 +6,9 @@ import sim
 import tasks
 import ./batch { CatchUpOutcome, CatchUpReport, Outcome, Report }
 import ./dimmer { Rig }
+import ./helpers { new_rig, sent, test_timing }
 import ./link { BatchNumber, Link, Step }
 import ./look { Cue, Level, PackId }
-import ./round { Timing }
 import ./theater { FakeLink, FakeTheater, Pack, Theater, idle_for }
 
 with Theater = FakeTheater(), Link = FakeLink {}, CueSheet = Holds {}
@@ -22,7 +22,6 @@ fn Holds.hold(edit self, id: PackId, batch: BatchNumber) { @held.add((id, batch)
 
 fn Holds.is_held(self, id: PackId, batch: BatchNumber) -> Bool { @held.has((id, batch)) }
 
-const timing = Timing { prepare: 50ms, confirm: 100ms, resend: 20ms }
 const ids: List<PackId> = [0, 1, 2]
 
 table Health     | hears_prepare: Bool | hears_ending: Bool | round_trip: Duration {
@@ -100,9 +99,8 @@ fn Call.catch_up(self, edit rig: Rig) -> CatchUpReport {
   tasks.limit_waits(@time_allowed(), () => rig.catch_up(Set.of(@named())))
 }
 
-fn new_rig(limit: Limit?, is_changes_only: Bool) -> Rig {
-  for id in ids { Theater.install(id, Pack { levels: [0], is_eager: id != 1 }) }
-  var rig = Rig(Map.of(ids, id => (id, [0])), 0, timing)
+fn rig_for_show(limit: Limit?, is_changes_only: Bool) -> Rig {
+  var rig = new_rig(Map.of(ids, id => (id, Pack { levels: [0], is_eager: id != 1 })))
   rig.set_miss_limit(limit)
   rig.set_changes_only(is_changes_only)
   rig
@@ -133,9 +131,11 @@ fn Model.cue(edit self, call: Call) -> Report {
   unchanged =
     in_service.filter(id => @is_changes_only and call.roles[id].is_held and @packs[id].is_known())
   asked = in_service.filter(id => not unchanged.has(id))
-  met = asked.filter(id => call.roles[id].health.prepares_within(min(timing.prepare, dropped_at)))
+  met = asked.filter(
+    id => call.roles[id].health.prepares_within(min(test_timing.prepare, dropped_at))
+  )
   missed = asked.filter(id => not met.has(id))
-  decided_at = if missed.is_empty() { 2ms } else { timing.prepare }
+  decided_at = if missed.is_empty() { 2ms } else { test_timing.prepare }
   confirmed = asked.filter(id => call.roles[id].health.confirms_within(dropped_at - decided_at))
 
   var report = Report {
@@ -179,7 +179,7 @@ fn Model.catch_up(edit self, call: Call) -> CatchUpReport {
     health = call.roles[id].health
     if health.confirms_within(call.time_allowed()) {
       outcomes[id] = :caught_up
-      is_aside = @packs[id].is_aside and not health.confirms_within(timing.prepare)
+      is_aside = @packs[id].is_aside and not health.confirms_within(test_timing.prepare)
       @packs[id] = ModelPack { level: @packs[id].level, is_aside }
     } else {
       outcomes[id] = :uncertain
@@ -198,7 +198,7 @@ test "on a sound network, every report and standing agrees with a plain model" (
   show: Show,
 ) {
   sim.set_max_delay(0ms)
-  var rig = new_rig(limit, is_changes_only), model = Model { limit, is_changes_only }
+  var rig = rig_for_show(limit, is_changes_only), model = Model { limit, is_changes_only }
   for action in show {
     match action {
       :cue(call) => expect call.run_cue(edit rig) == model.cue(call)
@@ -236,8 +236,8 @@ test "on a sound network, every report and standing agrees with a plain model" (
 // neither does.
 fn is_all_or_none() -> Bool {
   moved = ids.filter(id => not CueSheet.is_held(id, Theater.pack(id).batch))
-  settled = moved.map(id => Theater.pack(id)).filter(pack => pack.step is not :prepare)
-  settled.all(a => settled.all(b => {
+  ended = moved.map(id => Theater.pack(id)).filter(pack => pack.step is not :prepare)
+  ended.all(a => ended.all(b => {
     a.batch != b.batch or (a.levels[0] == a.batch) == (b.levels[0] == b.batch)
   }))
 }
@@ -250,7 +250,7 @@ fn expect_no_surprises(rig: Rig) {
 
 // A pack that's left alone was sent nothing, and really shows what the cue asked of it.
 fn Call.watch_cue(self, edit rig: Rig) {
-  (held, sent_before) = (rig.look(), Link.send.calls.size)
+  (held, sent_before) = (rig.look(), sent().size)
   for id in ids {
     if @roles[id].is_held { CueSheet.hold(id, rig.last_batch() + 1) }
   }
@@ -258,16 +258,16 @@ fn Call.watch_cue(self, edit rig: Rig) {
   for id, outcome in @run_cue(edit rig).outcomes {
     if outcome is :unchanged {
       expect @roles[id].is_held and Theater.pack(id).levels == held[id]
-      expect Link.send.calls[sent_before..].all(call => call.args.message.pack != id)
+      expect sent()[sent_before..].all(message => message.pack != id)
     }
   }
 }
 
 fn play_by_the_rules(limit: Limit?, is_changes_only: Bool, show: [Action]) {
-  var rig = new_rig(limit, is_changes_only)
+  var rig = rig_for_show(limit, is_changes_only)
   always(is_all_or_none, () => {
     for action in show {
-      (was_aside, sent_before) = (rig.aside(), Link.send.calls.size)
+      (was_aside, sent_before) = (rig.aside(), sent().size)
       match action {
         :cue(call) => call.watch_cue(edit rig)
         :full_cue(healths) => full_call(healths).watch_cue(edit rig)
@@ -278,7 +278,7 @@ fn play_by_the_rules(limit: Limit?, is_changes_only: Bool, show: [Action]) {
         :set_changes_only(is_on) => rig.set_changes_only(is_on)
       }
 
-      sent_to = Link.send.calls[sent_before..].map(call => call.args.message.pack)
+      sent_to = sent()[sent_before..].map(message => message.pack)
       for id in was_aside {
         if action is :catch_up(call) and call.named().has(id) {
           expect rig.aside().has(id) or Theater.pack(id).batch == rig.last_batch()

@@ -4,14 +4,13 @@ import sim
 import tasks
 import ./batch { Outcome, Report }
 import ./dimmer { Rig }
+import ./helpers { dark, new_rig, set }
 import ./link { Link, Step }
 import ./look { Level, PackId }
-import ./round { Timing }
 import ./theater { FakeLink, FakeTheater, Pack, Theater, idle_for }
 
 with Theater = FakeTheater(), Link = FakeLink {}
 
-const timing = Timing { prepare: 50ms, confirm: 100ms, resend: 20ms }
 const ids: List<PackId> = [0, 1, 2]
 
 // A slow pack misses the prepare deadline but meets the other, and a very slow one misses both.
@@ -39,36 +38,26 @@ fn shows_new_levels(pack: Pack) -> Bool { pack.levels.any(level => level == pack
 
 // Two packs that have both carried out the end of a batch never disagree about it.
 fn is_all_or_none() -> Bool {
-  settled = ids.map(id => Theater.pack(id)).filter(pack => pack.step is not :prepare)
-  settled.all(a => settled.all(b => {
+  ended = ids.map(id => Theater.pack(id)).filter(pack => pack.step is not :prepare)
+  ended.all(a => ended.all(b => {
     a.batch != b.batch or shows_new_levels(a) == shows_new_levels(b)
   }))
 }
 
-fn play(scenes: [Scene]) -> List<Report> {
-  for id in ids {
-    Theater.install(id, Pack { levels: [0, 0], is_eager: id != 1 })
-  }
-
-  always(is_all_or_none, () => play_against_model(scenes))
+fn play_watched(scenes: [Scene]) -> List<Report> {
+  var rig = new_rig(Map.of(ids, id => (id, Pack { ..dark, is_eager: id != 1 })))
+  always(is_all_or_none, () => play_against_model(edit rig, scenes))
 }
 
 // Checks each report against the stage and a plain model of the levels.
-fn play_against_model(scenes: [Scene]) -> List<Report> {
+fn play_against_model(edit rig: Rig, scenes: [Scene]) -> List<Report> {
   var model: List<List<Level>> = [[0, 0], [0, 0], [0, 0]], reports = List<Report>()
-  for id in ids {
-    Theater.install(id, Pack { levels: model[id], is_eager: id != 1 })
-  }
-
-  var rig = Rig(Map.of(ids, id => (id, model[id])), 0, timing)
-
   for index, scene in scenes {
     for id in ids { set_health(id, scene.roles[id].health) }
     named = ids.filter(id => scene.roles[id].is_in_cue)
     (channel, level) = (u16(index % 2), Level(index + 1))
-    cue = Map.of(named, id => (id, Map.of_pairs([(channel, level)])))
-    limit = if scene.cancel_after_ms is some(ms) { 1ms * ms } else { 1h }
-    report = tasks.limit_waits(limit, () => rig.run(cue))
+    allowed = if scene.cancel_after_ms is some(ms) { 1ms * ms } else { 1h }
+    report = tasks.limit_waits(allowed, () => rig.run(set(named, channel, level)))
 
     is_committed = report.decision is :committed
     if is_committed {
@@ -103,7 +92,7 @@ fn play_against_model(scenes: [Scene]) -> List<Report> {
 
 test "on a sound network, the packs' health decides each report exactly" (roles: [Role; 3]) {
   sim.set_max_delay(0ms)
-  report = play([Scene { roles }])[0]
+  report = play_watched([Scene { roles }])[0]
 
   named = ids.filter(id => roles[id].is_in_cue)
   late = named.filter(id => roles[id].health is not :healthy | :deaf_to(:commit | :roll_back))
@@ -119,7 +108,7 @@ test "on a sound network, the packs' health decides each report exactly" (roles:
 
 test "any show on a rough network is all or none at every step" (scenes: Scenes) {
   Theater.roughen()
-  _ = play(scenes)
+  _ = play_watched(scenes)
 }
 
 test "whatever fails around a slow or silent pack, it's all or none at every step" {
@@ -127,5 +116,5 @@ test "whatever fails around a slow or silent pack, it's all or none at every ste
   trouble = Role { health: each(Health.slow, :very_slow, :mute, :unplugged, :deaf_to(:commit)) }
   calm = Scene { roles: [Role {}; 3] }
   scenes = [calm, Scene { roles: [Role {}, Role {}, trouble] }, calm]
-  _ = simulate(() => play(scenes))
+  _ = simulate(() => play_watched(scenes))
 }
