@@ -2,7 +2,7 @@
 
 import ./batch { Outcome }
 import ./helpers {
-  dark, deafen, drop_after, eager, new_rig, on_stage, play, sent, set, span, test_timing, trio,
+  dark, deafen, eager, new_rig, on_stage, play, sent, set, span, test_timing, trio, trio_with,
 }
 import ./link { Link, Reply, Step }
 import ./look { Level }
@@ -10,13 +10,8 @@ import ./theater { FakeLink, FakeTheater, Pack, Theater, idle_for, timed }
 
 with Theater = FakeTheater(), Link = FakeLink {}
 
-// Pack 1 is eager, pack 2 waits for the commit, and pack 3 is the one that's given.
-fn rig_with(third: Pack, last_batch: BatchNumber = 0) -> Rig {
-  new_rig(Map.of_pairs([(1, eager), (2, dark), (3, third)]), test_timing, last_batch)
-}
-
 test "a batch that every pack prepares is committed" {
-  var rig = rig_with(dark)
+  var rig = trio_with(dark)
   (report, time) = timed(() => rig.run(set(trio, 1, 255)))
   expect report.batch == 1 and report.decision == :committed and time == 4ms
   expect report.outcomes.values() == [:committed, :committed, :committed]
@@ -24,7 +19,7 @@ test "a batch that every pack prepares is committed" {
 }
 
 test "a cue that goes well sends each pack one prepare and one commit" {
-  var rig = rig_with(dark)
+  var rig = trio_with(dark)
   _ = play(edit rig, set(trio, 1, 255))
   expect sent().map(message => (message.step, message.pack))
     == [(:prepare, 1), (:prepare, 2), (:prepare, 3), (:commit, 1), (:commit, 2), (:commit, 3)]
@@ -40,7 +35,7 @@ test "a cue of hundreds of packs is committed, unless its very last pack is sile
 }
 
 test "a silent pack aborts the batch and is uncertain, and the eager pack is restored" {
-  var rig = rig_with(each(Pack { ..eager, is_mute: true }, Pack { ..dark, deaf_to: Step.all }))
+  var rig = trio_with(each(Pack { ..eager, is_mute: true }, Pack { ..dark, deaf_to: Step.all }))
   (report, time) = timed(() => rig.run(set(trio, 1, 255)))
   expect report.decision == :aborted(Set.of([3])) and time == 150ms
   expect report.outcomes.values() == [:rolled_back, :rolled_back, :uncertain]
@@ -48,7 +43,7 @@ test "a silent pack aborts the batch and is uncertain, and the eager pack is res
 }
 
 test "a slow pack aborts the batch, and can still confirm the rollback" {
-  var rig = rig_with(Pack { ..eager, latency: 30ms })
+  var rig = trio_with(Pack { ..eager, latency: 30ms })
   report = rig.run(set(trio, 1, 255))
   expect report.decision == :aborted(Set.of([3]))
   expect report.outcomes.values() == [:rolled_back, :rolled_back, :rolled_back]
@@ -56,7 +51,7 @@ test "a slow pack aborts the batch, and can still confirm the rollback" {
 }
 
 test "a pack that misses the commit is uncertain, and the others keep the new levels" {
-  var rig = rig_with(Pack { ..dark, deaf_to: [:commit] })
+  var rig = trio_with(Pack { ..dark, deaf_to: [:commit] })
   report = rig.run(set(trio, 1, 255))
   expect report.decision == :committed
   expect report.outcomes.values() == [:committed, :committed, :uncertain]
@@ -66,7 +61,7 @@ test "a pack that misses the commit is uncertain, and the others keep the new le
 test "one lost message or reply costs a cue one resend, and nothing else" {
   lost = [each(Step.prepare, :commit)]
   var rig =
-    rig_with(each(Pack { ..dark, lost_messages: lost }, Pack { ..dark, lost_replies: lost }))
+    trio_with(each(Pack { ..dark, lost_messages: lost }, Pack { ..dark, lost_replies: lost }))
   (report, time) = timed(() => rig.run(set(trio, 1, 255)))
   expect report.decision == :committed and time == test_timing.resend + 4ms
   expect report.outcomes.values() == [:committed, :committed, :committed]
@@ -156,7 +151,7 @@ test "healthy packs confirm every cue, however many there are and however slowly
 }
 
 test "a backlog of stray replies is worked off, even if a repeat is always due" {
-  var rig = Rig(rig_with(dark).look(), 4, Timing { ..test_timing, resend: 1us })
+  var rig = Rig(trio_with(dark).look(), 4, Timing { ..test_timing, resend: 1us })
   Theater.set_read_time(1ms)
 
   // The link's guard drops a reply from pack 99, which isn't in the rig.
@@ -169,7 +164,7 @@ test "a backlog of stray replies is worked off, even if a repeat is always due" 
 }
 
 test "a pack that missed a commit rolls back to the same look as the others" {
-  var rig = rig_with(Pack { ..dark, deaf_to: [:commit] })
+  var rig = trio_with(Pack { ..dark, deaf_to: [:commit] })
   _ = rig.run(set(trio, 0, 100))
   deafen(3, [:prepare])
   expect rig.run(set(trio, 1, 255)).outcomes.values() == [:rolled_back, :rolled_back, :rolled_back]
@@ -177,7 +172,7 @@ test "a pack that missed a commit rolls back to the same look as the others" {
 }
 
 test "naming a pack that missed a rollback brings it back in line" {
-  var rig = rig_with(Pack { ..eager, is_mute: true, deaf_to: [:roll_back] })
+  var rig = trio_with(Pack { ..eager, is_mute: true, deaf_to: [:roll_back] })
   _ = rig.run(set(trio, 0, 100))
   expect on_stage(trio) == [[0, 0], [0, 0], [100, 0]]
 
@@ -187,7 +182,7 @@ test "naming a pack that missed a rollback brings it back in line" {
 }
 
 test "answers to an earlier batch don't speak for a pack that has gone silent" {
-  var rig = rig_with(Pack { ..dark, deaf_to: Step.all }, last_batch: 4)
+  var rig = trio_with(Pack { ..dark, deaf_to: Step.all }, last_batch: 4)
   Theater.inject(Reply { pack: 3, batch: 4, step: :prepare }, 10ms)
   Theater.inject(Reply { pack: 3, batch: 4, step: :roll_back }, 80ms)
   report = rig.run(set(trio, 0, 9))
@@ -195,7 +190,7 @@ test "answers to an earlier batch don't speak for a pack that has gone silent" {
 }
 
 test "replies are checked against the whole rig and the current batch" {
-  var rig = rig_with(dark, last_batch: 41)
+  var rig = trio_with(dark, last_batch: 41)
   _ = rig.run(Map.of_pairs([(2, Map())]))
   expect Link.receive called
   expect Link.receive.calls.all(call => {
@@ -204,7 +199,7 @@ test "replies are checked against the whole rig and the current batch" {
 }
 
 test "aborted and empty batches use up a number, and a refused cue doesn't" {
-  var rig = rig_with(Pack { ..dark, is_mute: true }, last_batch: 41)
+  var rig = trio_with(Pack { ..dark, is_mute: true }, last_batch: 41)
   expect rig.run(set(trio, 2, 9)) fails :unknown_channel(1, 2)
   expect rig.run(Map()) == Report { batch: 42, decision: :committed, outcomes: Map() }
   expect sent().is_empty()
@@ -213,19 +208,8 @@ test "aborted and empty batches use up a number, and a refused cue doesn't" {
 }
 
 test "batch numbers run out rather than wrap" {
-  var rig = rig_with(dark, last_batch: u64.max_value() - 1)
+  var rig = trio_with(dark, last_batch: u64.max_value() - 1)
   expect rig.run(set(trio, 0, 9)).batch == u64.max_value()
   expect rig.run(set(trio, 0, 8)) fails :out_of_batch_numbers
   expect "{Refusal.out_of_batch_numbers}" == "the highest batch number has been used"
-}
-
-test "a cancel before the decision still sends the rollback, and after it the commit stands" {
-  (cancel_after, level) = each((10ms, Level(0)), (30ms, Level(9)))
-  var rig = rig_with(Pack { ..eager, latency: 10ms })
-  (report, time) = timed(() => drop_after(cancel_after, () => rig.run(set(trio, 0, 9))))
-  expect time == cancel_after and report.outcomes.get(3) == Outcome.uncertain
-
-  idle_for(50ms)
-  expect on_stage(trio) == [[level, 0], [level, 0], [level, 0]]
-    and rig.look().values() == on_stage(trio)
 }

@@ -1,7 +1,7 @@
 // What the tests share: rigs of fake packs, cues, ways to run them, and what was sent.
 
 import tasks
-import ./batch { CatchUpReport, Outcome, Report }
+import ./batch { CatchUpOutcome, CatchUpReport, Outcome, Report }
 import ./dimmer { Rig }
 import ./link { BatchNumber, Message, Step }
 import ./look { Channel, Cue, Level, PackId }
@@ -39,6 +39,11 @@ pub fn dark_trio(last_batch: BatchNumber = 0) -> Rig {
   new_rig(Map.of(trio, id => (id, dark)), test_timing, last_batch)
 }
 
+// Pack 1 is eager, pack 2 waits for the commit, and pack 3 is the one that's given.
+pub fn trio_with(third: Pack, last_batch: BatchNumber = 0) -> Rig {
+  new_rig(Map.of_pairs([(1, eager), (2, dark), (3, third)]), test_timing, last_batch)
+}
+
 // Has README.md's timing, and instant packs that are numbered from 0.
 pub fn instant_rig(count: Int, dead: [PackId] = [], limit: MissLimit? = none) -> Rig {
   var rig = new_rig(Map.of(span(0, count - 1), id => (id, instant)), readme_timing)
@@ -72,6 +77,14 @@ pub fn play_next(edit rig: Rig) -> Report {
   play(edit rig, cue)
 }
 
+// Plays a cue of the trio, in which pack 3 misses the prepare but confirms the rollback.
+pub fn miss_once(edit rig: Rig) -> Report {
+  deafen(3, [:prepare])
+  report = play(edit rig, set(trio, 0, 9))
+  repair(3)
+  report
+}
+
 pub fn catch_up(edit rig: Rig, packs: [PackId]) -> CatchUpReport {
   timed(() => rig.catch_up(Set.of(packs))).0
 }
@@ -96,4 +109,8 @@ pub fn steps_in(batch: BatchNumber) -> List<(PackId, Step)> {
 // The outcomes of packs that are numbered from 0. The dead ones are uncertain.
 pub fn outcomes_of(count: Int, dead: [PackId], confirmed: Outcome) -> Map<PackId, Outcome> {
   Map.of(span(0, count - 1), id => (id, if dead.has(id) { :uncertain } else { confirmed }))
+}
+
+pub fn catch_up_outcomes(named: [PackId], dead: [PackId]) -> Map<PackId, CatchUpOutcome> {
+  Map.of(named, id => (id, if dead.has(id) { :uncertain } else { :caught_up }))
 }

@@ -1,21 +1,15 @@
-// A faulty pack mustn't hurt the healthy ones. These run on README.md's timing, with a limit of 2.
+// How messages are repeated on a link that's slow to send, or has a short send queue.
 
-import ./batch { CatchUpOutcome, Outcome, Report }
+import ./batch { Report }
 import ./dimmer { Rig }
 import ./helpers {
-  catch_up, deafen, drop_after, instant, instant_rig, outcomes_of, play_next, readme_timing, sent,
-  span,
+  catch_up, catch_up_outcomes, deafen, drop_after, instant_rig, outcomes_of, play_next, sent, span,
 }
-import ./link { Link, Reply, Step }
-import ./look { Level, PackId }
-import ./round { Timing }
-import ./theater { FakeLink, FakeTheater, Pack, Theater }
+import ./link { Link, Step }
+import ./look { PackId }
+import ./theater { FakeLink, FakeTheater, Theater }
 
 with Theater = FakeTheater(), Link = FakeLink {}
-
-fn catch_up_outcomes(named: [PackId], dead: [PackId]) -> Map<PackId, CatchUpOutcome> {
-  Map.of(named, id => (id, if dead.has(id) { :uncertain } else { :caught_up }))
-}
 
 // Two cues are aborted by just the dead packs, which sets those aside, and the third skips them.
 fn expect_to_get_past(edit rig: Rig, dead: [PackId]) {
@@ -127,82 +121,4 @@ test "every pack is sent its first message, even after the deadline" {
   prepared = sent().filter(message => message.step is :prepare)
   expect prepared.map(message => message.pack) == span(0, 59) and rig.aside().is_empty()
   expect times_of(:prepare)[59] - times_of(:prepare)[0] == 59ms
-}
-
-test "a console that drops slow cues gets past a dead pack" {
-  var rig = instant_rig(3, dead: [2], limit: 2)
-  _ = drop_after(100ms, () => play_next(edit rig))
-  expect rig.aside().is_empty()
-  _ = drop_after(100ms, () => play_next(edit rig))
-  expect rig.aside() == Set.of([2]) and rig.in_doubt() == Set.of([2])
-
-  report = drop_after(100ms, () => play_next(edit rig))
-  expect report.batch == 3 and report.decision == :committed and report.skipped == Set.of([2])
-}
-
-test "cues that are dropped while preparing never set a pack aside" {
-  time = each(20ms, 49ms)
-  var rig = instant_rig(3, dead: [2], limit: 2)
-  for _ in 0..20 { _ = drop_after(time, () => play_next(edit rig)) }
-  expect rig.last_batch() == 20 and rig.aside().is_empty()
-}
-
-test "a cue that's dropped during its commit zeroes a count" {
-  var rig = instant_rig(3, limit: 2)
-  deafen(2, [:prepare])
-  expect play_next(edit rig).outcomes.get(2) == Outcome.rolled_back
-
-  deafen(2, [:commit])
-  _ = drop_after(100ms, () => play_next(edit rig))
-
-  deafen(2, [:prepare])
-  expect play_next(edit rig).decision == :aborted(Set.of([2])) and rig.aside().is_empty()
-}
-
-test "a pack that's too slow for any cue is caught up, but stays aside until it's repaired" {
-  var rig = instant_rig(3, limit: 2)
-  Theater.install(2, Pack { ..instant, latency: 40ms })
-  caught_up = catch_up_outcomes([2], [])
-  expect catch_up(edit rig, [2]).outcomes == caught_up and rig.aside().is_empty()
-
-  blocked = Report {
-    batch: 2,
-    decision: :aborted(Set.of([2])),
-    outcomes: outcomes_of(3, [], :rolled_back),
-  }
-
-  expect play_next(edit rig) == blocked
-  expect play_next(edit rig) == Report { ..blocked, batch: 3, newly_aside: Set.of([2]) }
-
-  expect catch_up(edit rig, [2]).outcomes == caught_up
-  expect rig.aside() == Set.of([2]) and rig.in_doubt().is_empty()
-
-  past = play_next(edit rig)
-  expect past.batch == 5 and past.decision == :committed and past.skipped == Set.of([2])
-
-  Theater.install(2, Pack { ..Theater.pack(2), latency: 0s })
-  expect catch_up(edit rig, [2]).outcomes == caught_up and rig.aside().is_empty()
-  expect Theater.pack(2).levels == [Level(5)] + List.filled(11, Level(0))
-}
-
-test "a pack returns to service if it confirms before both deadlines, and not at either" {
-  (confirm, delay, is_caught_up, is_back) = each(
-    (200ms, 49ms, true, true),
-    (200ms, 50ms, true, false),
-    (200ms, 199ms, true, false),
-    (200ms, 200ms, false, false),
-    (30ms, 29ms, true, true),
-    (30ms, 30ms, false, false),
-  )
-
-  var rig = Rig(instant_rig(2, dead: [0, 1]).look(), 0, Timing { ..readme_timing, confirm })
-  rig.set_aside(Set.of([0]))
-
-  // Pack 1 keeps the round going, so the second copy is read too, and mustn't undo the first.
-  for time in [delay, delay + 20ms] {
-    Theater.inject(Reply { pack: 0, batch: 1, step: :roll_back }, time)
-  }
-
-  expect (catch_up(edit rig, [0, 1]).outcomes[0] is :caught_up) == is_caught_up
-  expect rig.in_doubt().has(0) != is_caught_up and rig.aside().is_empty() == is_back
 }
