@@ -4,8 +4,8 @@ import ./batch { CatchUpReport, Report }
 import ./dead_packs { change_a_pack_that_is_aside }
 import ./dimmer { Rig }
 import ./helpers {
-  catch_up, catch_up_outcomes, dark_trio, instant, instant_rig, kill, outcomes_of, play, play_next,
-  readme_timing, repair, sent, sent_in, set, steps_in, test_timing,
+  catch_up, catch_up_outcomes, dark_trio, instant, instant_rig, kill, on_stage, outcomes_of, play,
+  play_next, readme_timing, repair, sent, sent_in, set, span, steps_in, test_timing,
 }
 import ./link { Link, Message, Reply }
 import ./look { Level }
@@ -99,4 +99,18 @@ test "an empty catch-up uses up a number, and one with no number left changes no
   expect rig.catch_up(Set()) == CatchUpReport { batch: u64.max_value(), outcomes: Map() }
   expect rig.catch_up(Set.of([3])) fails :out_of_batch_numbers
   expect sent().is_empty() and rig.aside() == Set.of([3]) and rig.in_doubt().is_empty()
+}
+
+test "after a restart in the middle of a batch, no pack is in doubt, and a catch-up mends the stage" {
+  ids = span(0, 2)
+  look = instant_rig(3, is_eager: true).look()
+  for id in span(0, 1) {
+    levels = [Level(200)] + instant.levels[1..]
+    Theater.install(id, Pack { ..Theater.pack(id), levels, batch: 1, step: :prepare })
+  }
+
+  var rig = Rig(look, 1, readme_timing)
+  expect rig.in_doubt().is_empty()
+  expect catch_up(edit rig, ids) == CatchUpReport { batch: 2, outcomes: catch_up_outcomes(ids, []) }
+  expect on_stage(ids) == List.filled(3, instant.levels)
 }

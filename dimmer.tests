@@ -2,9 +2,10 @@
 
 import ./batch { Outcome }
 import ./helpers {
-  dark, deafen, eager, new_rig, on_stage, play, sent, set, span, test_timing, trio, trio_with,
+  dark, deafen, eager, new_rig, on_stage, play, readme_timing, sent, set, span, test_timing, trio,
+  trio_with,
 }
-import ./link { Link, Reply, Step }
+import ./link { Link, Message, Reply, Step }
 import ./look { Level }
 import ./theater { FakeLink, FakeTheater, Pack, Theater, idle_for, timed }
 
@@ -212,4 +213,15 @@ test "batch numbers run out rather than wrap" {
   expect rig.run(set(trio, 0, 9)).batch == u64.max_value()
   expect rig.run(set(trio, 0, 8)) fails :out_of_batch_numbers
   expect "{Refusal.out_of_batch_numbers}" == "the highest batch number has been used"
+}
+
+test "a pack with no channels can't be given a level, but can take part in a cue" {
+  var rig = new_rig(Map.of_pairs([(0, Pack { levels: [] })]), readme_timing)
+  expect rig.run(set([0], 0, 200)) fails :unknown_channel(0, 0)
+  expect play(edit rig, Map.of_pairs([(0, Map())]))
+    == Report { batch: 1, decision: :committed, outcomes: Map.of_pairs([(0, :committed)]) }
+  expect sent() == [
+    Message { pack: 0, batch: 1, step: :prepare, levels: [] },
+    Message { pack: 0, batch: 1, step: :commit, levels: [] },
+  ]
 }

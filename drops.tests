@@ -2,8 +2,8 @@
 
 import ./batch { Outcome }
 import ./helpers {
-  dark_trio, deafen, drop_after, eager, instant_rig, kill, miss_once, on_stage, play_next, set,
-  steps_in, trio, trio_with,
+  catch_up, dark_trio, deafen, drop_after, eager, instant, instant_rig, kill, miss_once, on_stage,
+  play_next, set, span, steps_in, trio, trio_with,
 }
 import ./link { Link, Step }
 import ./look { Level, PackId }
@@ -93,4 +93,18 @@ test "a dropped catch-up still brings back the packs that had confirmed it" {
   (_, time) = timed(() => drop_after(10ms, () => rig.catch_up(Set.of(trio))))
   expect time == 10ms and steps_in(1) == trio.map(id => (id, Step.roll_back))
   expect rig.aside() == Set.of([3]) and rig.in_doubt() == Set.of([2, 3])
+}
+
+test "a catch-up restores a pack whose one rollback after a drop was lost from a short queue" {
+  Theater.limit_queue(16)
+  ids = span(0, 47)
+  var rig = instant_rig(48, dead: [47], is_eager: true)
+  _ = drop_after(45ms, () => rig.run(set(ids, 0, 200)))
+  idle_for(5ms)
+  expect rig.in_doubt() == Set.of(ids) and Theater.pack(46).levels[0] == 200
+
+  doubted = rig.in_doubt().keys()
+  expect catch_up(edit rig, doubted).batch == 2
+  expect on_stage(ids) == List.filled(48, instant.levels)
+  expect rig.in_doubt() == Set.of([47]) and rig.aside().is_empty()
 }

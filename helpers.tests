@@ -45,8 +45,14 @@ pub fn trio_with(third: Pack, last_batch: BatchNumber = 0) -> Rig {
 }
 
 // Has README.md's timing, and instant packs that are numbered from 0.
-pub fn instant_rig(count: Int, dead: [PackId] = [], limit: MissLimit? = none) -> Rig {
-  var rig = new_rig(Map.of(span(0, count - 1), id => (id, instant)), readme_timing)
+pub fn instant_rig(
+  count: Int,
+  dead: [PackId] = [],
+  limit: MissLimit? = none,
+  is_eager: Bool = false,
+) -> Rig {
+  pack = Pack { ..instant, is_eager }
+  var rig = new_rig(Map.of(span(0, count - 1), id => (id, pack)), readme_timing)
   for id in dead { kill(id) }
   rig.set_miss_limit(limit)
   rig

@@ -3,8 +3,10 @@
 import sim
 import tasks
 import ./dimmer { Rig }
-import ./helpers { on_stage, sent, set, test_timing, trio }
-import ./link { BatchNumber, Link, Step }
+import ./helpers {
+  catch_up, instant, instant_rig, on_stage, readme_timing, sent, set, span, test_timing, trio,
+}
+import ./link { BatchNumber, Link, Message, Step }
 import ./look { Level, PackId }
 import ./theater { FakeLink, FakeTheater, Pack, Theater, idle_for }
 
@@ -117,4 +119,20 @@ test "whichever call breaks in a catch-up, just its own packs are sent the rig's
   expect sent().all(message => {
     message.pack != 2 and message.batch == last_batch + 1 and message.step is :roll_back
   })
+}
+
+test "the last messages go out even after the deadline" {
+  sim.allow_panics(1)
+  Theater.set_send_ms(150)
+  Theater.break_after(2)
+  expect tasks.isolated(() => {
+    var rig = instant_rig(3)
+    catch_up(edit rig, span(0, 2))
+  }) fails tasks.StopReport { .. }
+
+  // The third send is the one that breaks, and the last messages follow in any order.
+  rollbacks =
+    span(0, 2).map(pack => Message { pack, batch: 1, step: :roll_back, levels: instant.levels })
+  expect sent()[..3] == rollbacks and sent()[3..].sorted_by(message => message.pack) == rollbacks
+  expect Theater.sends()[2].began - Theater.sends()[0].began > readme_timing.confirm
 }

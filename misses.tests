@@ -1,9 +1,12 @@
 // How the limit on misses sets packs aside.
 
-import ./batch { Outcome, Report }
-import ./helpers { catch_up, dark_trio, kill, miss_once, play, repair, set, trio }
+import ./batch { CatchUpReport, Outcome, Report }
+import ./helpers {
+  catch_up, catch_up_outcomes, dark_trio, instant, instant_rig, kill, miss_once, outcomes_of, play,
+  repair, set, span, trio,
+}
 import ./link { Link }
-import ./theater { FakeLink, FakeTheater, Theater }
+import ./theater { FakeLink, FakeTheater, Pack, Theater }
 
 with Theater = FakeTheater(), Link = FakeLink {}
 
@@ -74,4 +77,20 @@ test "the highest limit takes 255 misses, and without one no number of them is e
     _ = miss_once(edit rig)
     expect rig.aside().has(3) == (has_limit and count >= 255)
   }
+}
+
+test "a slow catch-up zeroes a count, so the limit takes two more cues" {
+  var rig = instant_rig(3, limit: 2)
+  Theater.install(2, Pack { ..instant, latency: 40ms })
+  cue = set(span(0, 2), 0, 200)
+  blocked = Report {
+    batch: 1,
+    decision: :aborted(Set.of([2])),
+    outcomes: outcomes_of(3, [], :rolled_back),
+  }
+
+  expect play(edit rig, cue) == blocked
+  expect catch_up(edit rig, [2]) == CatchUpReport { batch: 2, outcomes: catch_up_outcomes([2], []) }
+  expect play(edit rig, cue) == Report { ..blocked, batch: 3 }
+  expect play(edit rig, cue) == Report { ..blocked, batch: 4, newly_aside: Set.of([2]) }
 }

@@ -3,7 +3,8 @@
 import ./batch { Report }
 import ./dimmer { Rig }
 import ./helpers {
-  catch_up, catch_up_outcomes, deafen, drop_after, instant_rig, outcomes_of, play_next, sent, span,
+  catch_up, catch_up_outcomes, deafen, drop_after, instant_rig, outcomes_of, play, play_next, sent,
+  set, span,
 }
 import ./link { Link, Step }
 import ./look { PackId }
@@ -121,4 +122,26 @@ test "every pack is sent its first message, even after the deadline" {
   prepared = sent().filter(message => message.step is :prepare)
   expect prepared.map(message => message.pack) == span(0, 59) and rig.aside().is_empty()
   expect times_of(:prepare)[59] - times_of(:prepare)[0] == 59ms
+}
+
+// The packs that this step was sent to, with a list for each time at which any were.
+fn bursts_of(step: Step) -> List<List<PackId>> {
+  sends = Theater.sends().filter(send => send.message.step == step)
+  sends.chunks_by(send => send.began).map(burst => burst.map(send => send.message.pack))
+}
+
+test "each burst of repeats starts a quarter further around, and the rollback starts afresh" {
+  var rig = instant_rig(8, dead: [0, 1, 2, 4, 5, 6, 7])
+  _ = play(edit rig, set(span(0, 7), 0, 200))
+
+  bursts: List<List<PackId>> = [
+    [0, 1, 2, 3, 4, 5, 6, 7],
+    [2, 4, 5, 6, 7, 0, 1],
+    [4, 5, 6, 7, 0, 1, 2],
+    [6, 7, 0, 1, 2, 4, 5],
+    [0, 1, 2, 4, 5, 6, 7],
+  ]
+
+  expect bursts_of(:prepare) == bursts
+  expect bursts_of(:roll_back)[..2] == bursts[..2]
 }

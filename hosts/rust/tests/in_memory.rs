@@ -6,6 +6,7 @@ use std::future::{pending, poll_fn, Future};
 use std::ops::Range;
 use std::panic::{catch_unwind, AssertUnwindSafe};
 use std::pin::pin;
+use std::sync::atomic::{AtomicUsize, Ordering};
 use std::sync::Mutex;
 use std::task::Poll;
 use std::thread;
@@ -262,6 +263,42 @@ fn a_broken_catch_up_still_reaches_its_other_packs_and_closes_the_rig() {
     assert!(block_on(rig.catch_up(&[1, 3].into(), &wires)).is_err());
     assert_eq!(wires.last_messages(), messages(&[3], 1, Step::RollBack, OLD));
     assert!(rig.aside().is_err());
+}
+
+/// Each send takes 150 ms, and just the third one breaks.
+#[derive(Default)]
+struct SlowWires {
+    wires: Wires,
+    sends: AtomicUsize,
+}
+
+impl Link for SlowWires {
+    fn send(&self, message: Message) -> Result<(), BoxError> {
+        if self.sends.fetch_add(1, Ordering::Relaxed) == 2 {
+            return self.wires.break_now();
+        }
+        thread::sleep(Duration::from_millis(150));
+        self.wires.send(message)
+    }
+
+    async fn receive(&self, known_packs: Vec<u16>, newest_batch: u64) -> Result<Reply, BoxError> {
+        self.wires.receive(known_packs, newest_batch).await
+    }
+}
+
+#[test]
+fn a_break_after_the_deadline_still_sends_each_pack_its_last_message() {
+    let [prepare, confirm, resend] = [50, 200, 10].map(Micros::from_millis);
+    let dark = (0..3).map(|pack| (pack, vec![0; 12])).collect();
+    let mut rig = Rig::new(&dark, 0, &Timing { prepare, confirm, resend }).unwrap();
+    let link = SlowWires::default();
+    let result = block_on(rig.catch_up(&[0, 1, 2].into(), &link));
+    assert!(matches!(result, Err(stet::Error::Call(_))) && rig.look().is_err());
+
+    let rollback = |pack| Message { pack, batch: 1, step: Step::RollBack, levels: vec![0; 12] };
+    let mut sent = link.wires.sent.into_inner().unwrap();
+    sent[2..].sort();
+    assert_eq!(sent, [0, 1, 0, 1, 2].map(rollback));
 }
 
 #[test]
