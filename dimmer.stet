@@ -8,6 +8,7 @@ import ./link { BatchNumber, Link, Step, has_confirmed, was_sent }
 import ./look { Cue, Look, PackId, Refusal }
 import ./misses { MissLimit, Misses, has_met, has_missed }
 import ./round { Timing, has_confirmed_within, has_waited_out, was_canceled_in }
+import ./standing { Standing, Standings }
 
 claim never uses Link.send except [round.send, last_words.say]
 claim never uses round.send except [Rig.run, Rig.catch_up]
@@ -19,17 +20,13 @@ pub type Rig {
   last_batch: BatchNumber,
   timing: Timing,
   aside: Set<PackId> = Set(),
-  in_doubt: Set<PackId> = Set(),
-  // The packs that last confirmed their levels in `look`. A pack that no batch has named yet may
-  // show anything, so it's neither settled nor in doubt.
-  settled: Set<PackId> = Set(),
+  standings: Standings = Standings(),
   misses: Misses = Misses(none),
   is_changes_only: Bool = false,
 }
   claim every method { @last_batch >= old @last_batch and @timing == old @timing }
   claim every method except [set_miss_limit] { @misses.limit == old @misses.limit }
   claim every method except [set_changes_only] { @is_changes_only == old @is_changes_only }
-  claim every pack in @settled { not @in_doubt.has(pack) }
   claim every method except [catch_up] {
     every pack in old @aside { @aside.has(pack) }
   }
@@ -37,7 +34,7 @@ pub type Rig {
 spec fn Rig.leaves_alone(self, pack: PackId, cue: Cue) -> Bool {
   @is_changes_only
     and not @aside.has(pack)
-    and @settled.has(pack)
+    and @standings.of(pack) is :settled
     and look.is_kept(pack, cue, @look)
 }
 
@@ -50,7 +47,8 @@ spec fn Rig.takes_part(self, pack: PackId, cue: Cue) -> Bool {
 export fn Rig.new(take look: Look, last_batch: BatchNumber, timing: Timing) -> Rig {
   claim identical(result.look(), look) and result.last_batch() == last_batch
   claim result.timing == timing and result.aside().is_empty() and result.in_doubt().is_empty()
-  claim result.misses.limit is none and result.settled.is_empty() and not result.is_changes_only
+  claim result.misses.limit is none and not result.is_changes_only
+  claim every pack: PackId { result.standings.of(pack) is :never_named }
 
   Rig { look, last_batch, timing }
 }
@@ -66,7 +64,7 @@ export fn Rig.aside(self) -> Set<PackId> { @aside }
 
 // The packs whose latest outcome is uncertain, even if that call was dropped before it could
 // report.
-export fn Rig.in_doubt(self) -> Set<PackId> { @in_doubt }
+export fn Rig.in_doubt(self) -> Set<PackId> { @standings.in_doubt }
 
 // Takes packs out of service, so that cues neither send to them nor wait for them.
 export fn Rig.set_aside(edit self, packs: Set<PackId>) fails Refusal {
@@ -176,8 +174,8 @@ export fn Rig.run(edit self, cue: Cue) waits -> Report fails Refusal {
       if outcome is :unchanged {
         @is_changes_only
           and @look.get(pack) == (old @look).get(pack)
-          and not (old @in_doubt).has(pack)
-          and not @in_doubt.has(pack)
+          and (old @standings).of(pack) is :settled
+          and @standings.of(pack) is :settled
           and not @aside.has(pack)
           and @misses.count(pack) == (old @misses).count(pack)
       }
@@ -227,23 +225,14 @@ export fn Rig.run(edit self, cue: Cue) waits -> Report fails Refusal {
     any pack, _ in cue { (old self).takes_part(pack, cue) and not @aside.has(pack) }
   }
 
-  // A pack is in doubt while its latest outcome is uncertain.
+  // A pack is in doubt while its latest outcome is uncertain, and settled while it's any other.
   claim if succeeds {
     every pack: PackId {
-      @in_doubt.has(pack)
-        == if result.outcomes.get(pack) is some(outcome) {
-          outcome is :uncertain
-        } else {
-          (old @in_doubt).has(pack)
-        }
-    }
-  }
-
-  // A pack is settled while its latest outcome is any other.
-  claim if succeeds {
-    every pack: PackId {
-      @settled.has(pack)
-        == if cue.has(pack) { not @in_doubt.has(pack) } else { (old @settled).has(pack) }
+      @standings.of(pack) == match result.outcomes.get(pack) {
+        none => (old @standings).of(pack)
+        some(:uncertain) => :in_doubt
+        some(_) => :settled
+      }
     }
   }
 
@@ -253,11 +242,11 @@ export fn Rig.run(edit self, cue: Cue) waits -> Report fails Refusal {
   claim if succeeds {
     ending: Step = if result.decision is :committed { :commit } else { :roll_back }
     every pack, levels in @look {
-      @in_doubt.has(pack)
+      earlier = (old @standings).of(pack)
+      @standings.of(pack) is :in_doubt
         or has_confirmed(pack, result.batch, ending)
-        or ((not cue.has(pack)
-            or ((old @settled).has(pack) and not (old self).takes_part(pack, cue)))
-          and not (old @in_doubt).has(pack)
+        or ((not cue.has(pack) or (earlier is :settled and not (old self).takes_part(pack, cue)))
+          and earlier is not :in_doubt
           and (old @look).get(pack) == levels)
     }
   }
@@ -389,7 +378,8 @@ export fn Rig.run(edit self, cue: Cue) waits -> Report fails Refusal {
 
   claim LastWords.new.calls.size == LastWords.withdraw.calls.size
 
-  change = look.plan(@look, cue, @aside, if @is_changes_only { @settled } else { Set() })
+  change =
+    look.plan(@look, cue, @aside, pack => @is_changes_only and @standings.of(pack) is :settled)
   @last_batch = @last_batch.checked_add(1) else fail Refusal.out_of_batch_numbers
 
   known_packs = @look.keys()
@@ -409,7 +399,7 @@ export fn Rig.run(edit self, cue: Cue) waits -> Report fails Refusal {
   }
 
   // A dropped call gets here too, since a cancel only ends its waits.
-  update_doubt(edit @in_doubt, edit @settled, report.outcomes)
+  @standings.record_cue(report.outcomes)
 
   // A pack whose time to prepare was cut short hasn't missed a deadline.
   if has_finished_preparing {
@@ -418,44 +408,6 @@ export fn Rig.run(edit self, cue: Cue) waits -> Report fails Refusal {
   }
 
   report
-}
-
-fn update_doubt(
-  edit in_doubt: Set<PackId>,
-  edit settled: Set<PackId>,
-  outcomes: Map<PackId, Outcome>,
-) {
-  claim every pack: PackId {
-    in_doubt.has(pack)
-      == if outcomes.has(pack) and outcomes.get(pack) != Outcome.unchanged {
-        outcomes.get(pack) == Outcome.uncertain
-      } else {
-        (old in_doubt).has(pack)
-      }
-  }
-
-  claim every pack: PackId {
-    settled.has(pack)
-      == if outcomes.has(pack) and outcomes.get(pack) != Outcome.unchanged {
-        outcomes.get(pack) != Outcome.uncertain
-      } else {
-        (old settled).has(pack)
-      }
-  }
-
-  for pack, outcome in outcomes {
-    match outcome {
-      :committed | :rolled_back => {
-        in_doubt.swap_remove(pack)
-        settled.add(pack)
-      }
-      :uncertain => {
-        in_doubt.add(pack)
-        settled.swap_remove(pack)
-      }
-      :unchanged => {}
-    }
-  }
 }
 
 // Sends each of these packs the levels that the rig holds for it, as one batch. Each that confirms
@@ -532,20 +484,14 @@ export fn Rig.catch_up(edit self, packs: Set<PackId>) waits -> CatchUpReport fai
       if result.outcomes.get(pack) is some(:caught_up) {
         is_prompt = has_confirmed_within(pack, result.batch, :roll_back, old @timing.prepare)
         @aside.has(pack) == ((old @aside).has(pack) and not is_prompt)
-          and not @in_doubt.has(pack)
+          and @standings.of(pack) is :settled
           and @misses.count(pack) == 0
       } else {
         @aside.has(pack) == (old @aside).has(pack)
-          and @in_doubt.has(pack) == (packs.has(pack) or (old @in_doubt).has(pack))
+          and @standings.of(pack)
+            == (if packs.has(pack) { :in_doubt } else { (old @standings).of(pack) })
           and @misses.count(pack) == (old @misses).count(pack)
       }
-    }
-  }
-
-  claim if succeeds {
-    every pack: PackId {
-      @settled.has(pack)
-        == if packs.has(pack) { not @in_doubt.has(pack) } else { (old @settled).has(pack) }
     }
   }
 
@@ -568,17 +514,10 @@ export fn Rig.catch_up(edit self, packs: Set<PackId>) waits -> CatchUpReport fai
 
   (report, prompt) = batch.catch_up(@last_batch, held, @look.keys(), @timing)
   for pack, outcome in report.outcomes {
-    match outcome {
-      :caught_up => {
-        if prompt.has(pack) { @aside.swap_remove(pack) }
-        @in_doubt.swap_remove(pack)
-        @settled.add(pack)
-        @misses.forget(pack)
-      }
-      :uncertain => {
-        @in_doubt.add(pack)
-        @settled.swap_remove(pack)
-      }
+    @standings.record(pack, is_confirmed: outcome is :caught_up)
+    if outcome is :caught_up {
+      @misses.forget(pack)
+      if prompt.has(pack) { @aside.swap_remove(pack) }
     }
   }
 

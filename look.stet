@@ -63,10 +63,14 @@ pub spec fn is_kept(pack: PackId, cue: Cue, current: Look) -> Bool {
   current.get(pack) is some(levels) and is_asked_for(levels, pack, cue, current)
 }
 
-// A pack in `trusted` is taken to show its levels in `current`, and is left alone if the cue asks
-// for just those.
-pub fn plan(current: Look, cue: Cue, aside: Set<PackId>, trusted: Set<PackId> = Set()) -> Change
-    fails Refusal {
+// A pack in service is left alone if `may_leave_alone` says so, and the cue asks for just its
+// levels in `current`.
+pub fn plan(
+  current: Look,
+  cue: Cue,
+  aside: Set<PackId>,
+  may_leave_alone: pure fn(PackId) -> Bool,
+) -> Change fails Refusal {
   claim succeeds == fits(cue, current)
   claim if fails Refusal.unknown_pack(pack) { cue.has(pack) and not current.has(pack) }
   claim if fails Refusal.unknown_channel(pack, channel) {
@@ -81,7 +85,7 @@ pub fn plan(current: Look, cue: Cue, aside: Set<PackId>, trusted: Set<PackId> = 
   claim if succeeds {
     every pack: PackId {
       result.unchanged.has(pack)
-        == (not aside.has(pack) and trusted.has(pack) and is_kept(pack, cue, current))
+        == (not aside.has(pack) and may_leave_alone(pack) and is_kept(pack, cue, current))
     }
   }
 
@@ -121,7 +125,7 @@ pub fn plan(current: Look, cue: Cue, aside: Set<PackId>, trusted: Set<PackId> = 
     changed = with_settings(pack, levels, settings)
     if aside.has(pack) {
       change.skipped[pack] = changed
-    } else if trusted.has(pack) and changed == levels {
+    } else if may_leave_alone(pack) and changed == levels {
       change.unchanged.add(pack)
     } else {
       change.new_look[pack] = changed
