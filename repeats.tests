@@ -1,4 +1,4 @@
-// How messages are repeated on a link that's slow to send, or has a short send queue.
+// How messages are repeated, even on a link that's slow to send or has a short send queue.
 
 import ./batch { Report }
 import ./dimmer { Rig }

@@ -3,6 +3,7 @@
 import tasks
 import ./link { BatchNumber, Link, Message, Reply, Step, has_confirmed, was_sent }
 import ./look { Look, PackId }
+import ./repeats { Repeats }
 
 pub type Wait = Duration where it > 0s
 
@@ -23,48 +24,45 @@ pub data Tally {
   // The packs that didn't confirm the step in time.
   silent: Set<PackId>,
   // The packs that confirmed it soon enough to have met a prepare's deadline too.
-  prompt: Set<PackId>,
+  prompt: Set<PackId> = Set(),
   // The call was canceled before the round was over.
   is_canceled: Bool = false,
+}
+
+fn Tally.confirm(edit self, pack: PackId, is_prompt: Bool) {
+  @silent.swap_remove(pack)
+  if is_prompt { @prompt.add(pack) }
 }
 
 // How one wait for a reply ended. `elapsed` counts from the start of the round. `is_quiet` means
 // that nothing came at all, not even a reply that the link's guard dropped.
 pub data Heard { reply: Reply?, is_quiet: Bool, elapsed: Duration, is_canceled: Bool }
 
-// The shortest wait before a repeat. A wait of no time wouldn't ask the link at all, and this is
-// long enough for it to hand over a reply that it already has.
-const glance = 100us
+// When a round began, and how long its packs have to answer.
+data Deadline { started: MonotonicTime, allowed: Wait }
 
-// A repeat that's due is held back until the link goes quiet, since the answer may be among the
-// replies that are waiting. So that a flood of strays can't hold it back for good, it goes anyway
-// after this many reads for each message that was last sent. With one, a backlog wouldn't shrink.
-const reads_per_message = 2
+fn Deadline.elapsed(self) -> Duration { Clock.monotonic() - @started }
 
-// A link with a short send queue loses the end of a burst, so the packs take turns at going first.
-// It takes this many bursts to go all the way around them.
-const turns = 4
-
-// The pack's word on this step was read less than `limit` into that step's round, and before any
+// The pack's word on this step was read less than `allowed` into that step's round, and before any
 // cancel.
 pub spec fn has_confirmed_within(
   pack: PackId,
   batch: BatchNumber,
   step: Step,
-  limit: Wait,
+  allowed: Wait,
 ) -> Bool {
   any Round.listen(round) returned heard {
     round.step == step
       and heard.reply == Reply { pack, batch, step }
-      and heard.elapsed < limit
+      and heard.elapsed < allowed
       and not heard.is_canceled
   }
 }
 
-// This step's round listened until `limit` was up, or the call was canceled.
-pub spec fn has_waited_out(step: Step, limit: Wait) -> Bool {
+// This step's round listened until `allowed` was up, or the call was canceled.
+pub spec fn has_waited_out(step: Step, allowed: Wait) -> Bool {
   any Round.listen(round) returned heard {
-    round.step == step and (heard.elapsed >= limit or heard.is_canceled)
+    round.step == step and (heard.elapsed >= allowed or heard.is_canceled)
   }
 }
 
@@ -130,21 +128,25 @@ pub fn Round.run(self, known_packs: [PackId], timing: Timing) -> Tally {
 
   // The time counts from the round's first look at the clock, which is before anything is sent.
   claim before send(_) { Clock.monotonic called }
-  claim before Round.listen(_, _, started, _) {
-    Clock.monotonic.calls.size > 0 and Clock.monotonic.calls[0].result == started
+  claim before Round.listen(_, _, deadline, _) {
+    Clock.monotonic.calls.size > 0 and Clock.monotonic.calls[0].result == deadline.started
   }
 
-  started = Clock.monotonic()
-  limit = if @step is :prepare { timing.prepare } else { timing.confirm }
-  var silent = Set.of(@look.keys()), prompt = Set<PackId>()
-  as_cleanup(() => @send_to_all())
-  var first: Size = 0
-  var resend_after = Clock.monotonic() - started + timing.resend
-  var reads_left = reads_per_message * silent.size
+  deadline = Deadline {
+    started: Clock.monotonic(),
+    allowed: if @step is :prepare { timing.prepare } else { timing.confirm },
+  }
 
-  while not silent.is_empty() {
+  var tally = Tally { silent: Set.of(@look.keys()) }
+
+  // A call that was dropped still has to send its ending. Outside a cleanup, a send after a cancel
+  // would stop the call and close the rig.
+  as_cleanup(() => @send_to_all())
+  var repeats = Repeats(@look.size, due: deadline.elapsed() + timing.resend)
+
+  while not tally.silent.is_empty() {
     invariant every pack, _ in @look {
-      prompt.has(pack) == has_confirmed_within(pack, @batch, @step, timing.prepare)
+      tally.prompt.has(pack) == has_confirmed_within(pack, @batch, @step, timing.prepare)
     }
 
     invariant every Link.receive returned received {
@@ -155,49 +157,47 @@ pub fn Round.run(self, known_packs: [PackId], timing: Timing) -> Tally {
       message.step == @step and @look.get(message.pack) == message.levels
     }
 
-    until = max(resend_after, Clock.monotonic() - started + glance)
-    heard = @listen(known_packs, started, min(until, limit))
+    until = min(repeats.listen_until(deadline.elapsed()), deadline.allowed)
+    heard = @listen(known_packs, deadline, until)
 
     // This comes before the reply is looked at, so that a late one never counts.
-    if heard.elapsed >= limit or heard.is_canceled {
-      return Tally { silent, prompt, is_canceled: heard.is_canceled }
+    if heard.elapsed >= deadline.allowed or heard.is_canceled {
+      tally.is_canceled = heard.is_canceled
+      return tally
     }
 
     if heard.reply is some(reply) and @is_confirmed_by(reply) {
-      silent.swap_remove(reply.pack)
-      if heard.elapsed < timing.prepare { prompt.add(reply.pack) }
+      tally.confirm(reply.pack, is_prompt: heard.elapsed < timing.prepare)
     }
 
-    if reads_left > 0 { reads_left -= 1 }
-    if heard.elapsed >= resend_after and (heard.is_quiet or reads_left == 0) {
-      first = (first + @look.size.ceil_div(turns)) % @look.size
-      @repeat_to(silent, first, started, limit)
-      resend_after = Clock.monotonic() - started + timing.resend
-      reads_left = reads_per_message * silent.size
+    repeats.count_read()
+    if repeats.is_ready(heard.elapsed, heard.is_quiet) {
+      @repeat_to(tally.silent, repeats.take_turn(), deadline)
+      repeats.schedule(tally.silent.size, due: deadline.elapsed() + timing.resend)
     }
   }
 
-  Tally { silent, prompt }
+  tally
 }
 
 // Waits for one reply, until the round is `until` old. The rules about deadlines name this
 // function, since it pairs each reply with the time when it was read.
-fn Round.listen(self, known_packs: [PackId], started: MonotonicTime, until: Duration) -> Heard {
+fn Round.listen(self, known_packs: [PackId], deadline: Deadline, until: Duration) -> Heard {
   claim Link.receive.calls.size == 1
   claim every Link.receive returned received {
     if received is :ok(reply) { result.reply == reply } else { result.reply is none }
   }
 
-  claim last Clock.monotonic returned now and result.elapsed == now - started
+  claim last Clock.monotonic returned now and result.elapsed == now - deadline.started
   claim after Link.receive returned _ { Clock.monotonic called and is_canceled called }
   claim last is_canceled returned answer and result.is_canceled == answer
 
-  time_left = until - (Clock.monotonic() - started)
+  time_left = until - deadline.elapsed()
   received = tasks.limit_waits(time_left, () => Link.receive(known_packs, @batch))
   Heard {
     reply: if received is :ok(reply) { reply } else { none },
     is_quiet: received is :timed_out | :canceled,
-    elapsed: Clock.monotonic() - started,
+    elapsed: deadline.elapsed(),
     is_canceled: is_canceled(),
   }
 }
@@ -214,15 +214,15 @@ fn Round.send_to_all(self) {
 }
 
 // Goes around all of the round's packs from position `first`, so that a pack's turn doesn't depend
-// on which others have answered. Sends may be slow, so it stops once the round is `limit` old.
-fn Round.repeat_to(self, silent: Set<PackId>, first: Size, started: MonotonicTime, limit: Wait) {
+// on which others have answered. Sends may be slow, so it stops at the deadline.
+fn Round.repeat_to(self, silent: Set<PackId>, first: Size, deadline: Deadline) {
   packs = @look.keys()
   for offset in 0..packs.size {
     pack = packs[(first + offset) % packs.size]
     if not silent.has(pack) { continue }
 
     message = Message { pack, batch: @batch, step: @step, levels: @look[pack] }
-    if Clock.monotonic() - started >= limit { return }
+    if deadline.elapsed() >= deadline.allowed { return }
     send(message)
   }
 }
