@@ -1,7 +1,7 @@
 // One batch, from its first round to its report. A cue has two rounds, and a catch-up has one.
 
 import ./last_words { LastWords }
-import ./link { BatchNumber }
+import ./link { BatchNumber, Step }
 import ./look { Change, Look, PackId }
 import ./round { Round, Tally, Timing }
 
@@ -32,95 +32,91 @@ pub type CatchUpOutcome = caught_up | uncertain
 // How a catch-up ended. `outcomes` has each pack that it named.
 pub data CatchUpReport { batch: BatchNumber, outcomes: Map<PackId, CatchUpOutcome> }
 
+// What all the rounds of a batch share. `known_packs` has every pack of the rig.
+pub data Batch { number: BatchNumber, known_packs: List<PackId>, timing: Timing }
+
 // A batch whose prepare round is over. Some packs may show its levels already, so it has to be
 // either committed or aborted.
 pub unique type Staged {
-  pub readonly number: BatchNumber,
+  batch: Batch,
   pub readonly change: Change,
   pub readonly missed: Set<PackId>,
   // The call was dropped while the batch was still preparing.
   pub readonly is_canceled: Bool,
 } must finish
 
-pub fn stage(
-  number: BatchNumber,
-  take change: Change,
-  known_packs: [PackId],
-  timing: Timing,
-) -> Staged {
-  last_words = LastWords(Round { batch: number, step: :roll_back, look: change.old_look })
-  tally = Round { batch: number, step: :prepare, look: change.new_look }.run(known_packs, timing)
-  last_words.withdraw()
-  Staged { number, change, missed: tally.silent, is_canceled: tally.is_canceled }
+// `prompt` has the packs that confirmed within the prepare time.
+pub data CatchUp { report: CatchUpReport, prompt: Set<PackId> }
+
+pub fn Batch.stage(take self, take change: Change) -> Staged {
+  rollback = @round(:roll_back, change.old_look)
+  tally = @run(@round(:prepare, change.new_look), if_link_breaks: rollback)
+  Staged { batch: self, change, missed: tally.silent, is_canceled: tally.is_canceled }
 }
 
-pub fn Staged.commit(take self, known_packs: [PackId], timing: Timing) -> Report {
+pub fn Staged.commit(take self) -> Report {
   proved require @missed.is_empty()
 
-  Staged { number, change, .. } = take self
-  ending = Round { batch: number, step: :commit, look: change.new_look }
-  finish(ending, :committed, change.skipped, change.unchanged, known_packs, timing)
+  Staged { batch, change, .. } = take self
+  tally = batch.run_ending(:commit, change.new_look)
+  batch.report(change, :committed, tally.silent)
 }
 
 // Every pack that takes part is told, since one that didn't answer may still have applied its
 // levels.
-pub fn Staged.abort(take self, known_packs: [PackId], timing: Timing) -> Report {
-  Staged { number, change, missed, .. } = take self
-  ending = Round { batch: number, step: :roll_back, look: change.old_look }
-  finish(ending, :aborted(missed), change.skipped, change.unchanged, known_packs, timing)
+pub fn Staged.abort(take self) -> Report {
+  Staged { batch, change, missed, .. } = take self
+  tally = batch.run_ending(:roll_back, change.old_look)
+  batch.report(change, :aborted(missed), tally.silent)
 }
 
 // Brings each pack to its levels in `look`. A pack obeys a rollback even if it never had a prepare.
-// With the report come the packs that confirmed within the prepare time.
-pub fn catch_up(
-  number: BatchNumber,
-  take look: Look,
-  known_packs: [PackId],
-  timing: Timing,
-) -> (CatchUpReport, Set<PackId>) {
-  ending = Round { batch: number, step: :roll_back, look }
-  tally = run_ending(ending, known_packs, timing)
+pub fn Batch.catch_up(self, look: Look) -> CatchUp {
+  tally = @run_ending(:roll_back, look)
 
   var outcomes = Map<PackId, CatchUpOutcome>()
-  for pack, _ in ending.look {
+  for pack, _ in look {
     outcomes[pack] = if tally.silent.has(pack) { :uncertain } else { :caught_up }
   }
 
-  (CatchUpReport { batch: number, outcomes }, tally.prompt)
+  CatchUp { report: CatchUpReport { batch: @number, outcomes }, prompt: tally.prompt }
 }
 
-// Runs a cue's last round, and reports on it.
-fn finish(
-  ending: Round,
-  take decision: Decision,
-  skipped: Look,
-  unchanged: Set<PackId>,
-  known_packs: [PackId],
-  timing: Timing,
-) -> Report {
-  silent = run_ending(ending, known_packs, timing).silent
+fn Batch.round(self, step: Step, look: Look) -> Round { Round { batch: @number, step, look } }
+
+// Runs a round, with the messages of `if_link_breaks` held ready as its last words.
+fn Batch.run(self, round: Round, if_link_breaks: Round) -> Tally {
+  last_words = LastWords(if_link_breaks)
+  tally = round.run(@known_packs, @timing)
+  last_words.withdraw()
+  tally
+}
+
+// Once an ending has begun, it stands even if the link breaks.
+fn Batch.run_ending(self, step: Step, look: Look) -> Tally {
+  ending = @round(step, look)
+  @run(ending, if_link_breaks: ending)
+}
+
+// `silent` has the packs that didn't confirm the cue's ending.
+fn Batch.report(self, change: Change, take decision: Decision, silent: Set<PackId>) -> Report {
   confirmed: Outcome = if decision is :committed { :committed } else { :rolled_back }
-  outcomes = list_outcomes(ending.look, silent, confirmed, skipped, unchanged)
-  Report { batch: ending.batch, decision, outcomes, skipped: Set.of(skipped.keys()) }
+  outcomes = list_outcomes(change, silent, confirmed)
+  Report { batch: @number, decision, outcomes, skipped: Set.of(change.aside_look.keys()) }
 }
 
-// A pack that was told the ending, and wasn't silent, has the outcome `confirmed`.
-fn list_outcomes(
-  told: Look,
-  silent: Set<PackId>,
-  confirmed: Outcome,
-  skipped: Look,
-  unchanged: Set<PackId>,
-) -> Map<PackId, Outcome> {
+// A pack that took part, and wasn't silent, has the outcome `confirmed`.
+fn list_outcomes(change: Change, silent: Set<PackId>, confirmed: Outcome) -> Map<PackId, Outcome> {
   claim every pack: PackId {
-    result.has(pack) == (told.has(pack) or skipped.has(pack) or unchanged.has(pack))
+    result.has(pack)
+      == (change.new_look.has(pack) or change.aside_look.has(pack) or change.unchanged.has(pack))
   }
 
   claim every pack, outcome in result {
     outcome
-      == if unchanged.has(pack) {
+      == if change.unchanged.has(pack) {
         :unchanged
-      } else if silent.has(pack) or skipped.has(pack) {
+      } else if silent.has(pack) or change.aside_look.has(pack) {
         :uncertain
       } else {
         confirmed
@@ -128,13 +124,13 @@ fn list_outcomes(
   }
 
   var outcomes = Map<PackId, Outcome>()
-  for pack, _ in told {
+  for pack, _ in change.new_look {
     outcomes[pack] = if silent.has(pack) { :uncertain } else { confirmed }
   }
 
-  for pack, _ in skipped {
+  for pack, _ in change.aside_look {
     invariant every other, outcome in outcomes {
-      is_done = skipped.has(other) and not _rest.has(other)
+      is_done = change.aside_look.has(other) and not _rest.has(other)
       outcome == if silent.has(other) or is_done { :uncertain } else { confirmed }
     }
 
@@ -142,9 +138,9 @@ fn list_outcomes(
   }
 
   spec before = outcomes
-  for pack in unchanged {
+  for pack in change.unchanged {
     invariant every other: PackId {
-      is_done = unchanged.has(other) and not _rest.has(other)
+      is_done = change.unchanged.has(other) and not _rest.has(other)
       outcomes.get(other) == if is_done { Outcome.unchanged } else { before.get(other) }
     }
 
@@ -152,11 +148,4 @@ fn list_outcomes(
   }
 
   outcomes
-}
-
-fn run_ending(ending: Round, known_packs: [PackId], timing: Timing) -> Tally {
-  last_words = LastWords(ending)
-  tally = ending.run(known_packs, timing)
-  last_words.withdraw()
-  tally
 }

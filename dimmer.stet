@@ -2,7 +2,7 @@
 
 must not panic
 
-import ./batch { CatchUpReport, Outcome, Report }
+import ./batch { Batch, CatchUp, CatchUpReport, Outcome, Report }
 import ./last_words { LastWords }
 import ./link { BatchNumber, Link, Step, has_confirmed, was_sent }
 import ./look { Cue, Look, PackId, Refusal }
@@ -380,10 +380,7 @@ export fn Rig.run(edit self, cue: Cue) waits -> Report fails Refusal {
 
   change =
     look.plan(@look, cue, @aside, pack => @is_changes_only and @standings.of(pack) is :settled)
-  @last_batch = @last_batch.checked_add(1) else fail Refusal.out_of_batch_numbers
-
-  known_packs = @look.keys()
-  staged = batch.stage(@last_batch, change, known_packs, @timing)
+  staged = @next_batch().stage(change)
   has_finished_preparing = not staged.is_canceled
   var report = if staged.missed.is_empty() {
     prove every pack, _ in staged.change.new_look {
@@ -392,10 +389,10 @@ export fn Rig.run(edit self, cue: Cue) waits -> Report fails Refusal {
     }
 
     look.update(edit @look, staged.change.new_look)
-    look.update(edit @look, staged.change.skipped)
-    staged.commit(known_packs, @timing)
+    look.update(edit @look, staged.change.aside_look)
+    staged.commit()
   } else {
-    staged.abort(known_packs, @timing)
+    staged.abort()
   }
 
   // A dropped call gets here too, since a cancel only ends its waits.
@@ -510,9 +507,7 @@ export fn Rig.catch_up(edit self, packs: Set<PackId>) waits -> CatchUpReport fai
   claim LastWords.new.calls.size == LastWords.withdraw.calls.size
 
   held = look.select(@look, packs)
-  @last_batch = @last_batch.checked_add(1) else fail Refusal.out_of_batch_numbers
-
-  (report, prompt) = batch.catch_up(@last_batch, held, @look.keys(), @timing)
+  CatchUp { report, prompt } = @next_batch().catch_up(held)
   for pack, outcome in report.outcomes {
     @standings.record(pack, is_confirmed: outcome is :caught_up)
     if outcome is :caught_up {
@@ -522,4 +517,9 @@ export fn Rig.catch_up(edit self, packs: Set<PackId>) waits -> CatchUpReport fai
   }
 
   report
+}
+
+fn Rig.next_batch(edit self) -> Batch fails Refusal {
+  @last_batch = @last_batch.checked_add(1) else fail Refusal.out_of_batch_numbers
+  Batch { number: @last_batch, known_packs: @look.keys(), timing: @timing }
 }

@@ -30,10 +30,16 @@ Refusal is Shown {
   }
 }
 
-// The whole levels of the packs that take part in a cue, without the cue and with it. `skipped` has
-// the new levels of those that are aside, which are kept but not sent. `unchanged` has those that
-// it leaves alone.
-pub data Change { old_look: Look, new_look: Look, skipped: Look, unchanged: Set<PackId> }
+// What a cue does to each pack that it names.
+pub data Change {
+  // The whole levels of the packs that take part, without the cue and with it.
+  old_look: Look = Map(),
+  new_look: Look = Map(),
+  // The new levels of the packs that are aside, which are kept but not sent.
+  aside_look: Look = Map(),
+  // The packs that it leaves alone.
+  unchanged: Set<PackId> = Set(),
+}
 
 // Every pack and channel that the cue names is there.
 pub spec fn fits(cue: Cue, current: Look) -> Bool {
@@ -94,7 +100,7 @@ pub fn plan(
       takes_part = cue.has(pack) and not aside.has(pack) and not result.unchanged.has(pack)
       result.new_look.has(pack) == takes_part
         and result.old_look.has(pack) == takes_part
-        and result.skipped.has(pack) == (cue.has(pack) and aside.has(pack))
+        and result.aside_look.has(pack) == (cue.has(pack) and aside.has(pack))
     }
   }
 
@@ -107,24 +113,24 @@ pub fn plan(
   }
 
   claim if succeeds {
-    every pack, levels in result.skipped { is_asked_for(levels, pack, cue, current) }
+    every pack, levels in result.aside_look { is_asked_for(levels, pack, cue, current) }
   }
 
-  var change = Change { old_look: Map(), new_look: Map(), skipped: Map(), unchanged: Set() }
+  var change = Change {}
   for pack, settings in cue {
     invariant every other: PackId {
       is_done = cue.has(other) and not _rest.has(other)
       takes_part = is_done and not aside.has(other) and not change.unchanged.has(other)
       change.new_look.has(other) == takes_part
         and change.old_look.has(other) == takes_part
-        and change.skipped.has(other) == (is_done and aside.has(other))
+        and change.aside_look.has(other) == (is_done and aside.has(other))
         and (is_done or not change.unchanged.has(other))
     }
 
     levels = current.get(pack) else fail :unknown_pack(pack)
     changed = with_settings(pack, levels, settings)
     if aside.has(pack) {
-      change.skipped[pack] = changed
+      change.aside_look[pack] = changed
     } else if may_leave_alone(pack) and changed == levels {
       change.unchanged.add(pack)
     } else {

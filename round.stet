@@ -17,7 +17,7 @@ pub data Timing {
   resend: Wait,
 }
 
-pub data Round { batch: BatchNumber, step: Step, look: Look }
+pub data Round { batch: BatchNumber, step: Step, look: read Look }
 
 // How a round ended.
 pub data Tally {
