@@ -3,7 +3,7 @@
 import ./last_words { LastWords }
 import ./link { BatchNumber, Step }
 import ./look { Change, Look, PackId }
-import ./round { Round, Tally, Timing }
+import ./round { Round, Tally, Timing, has_confirmed_within }
 
 // `missed` has the packs that didn't acknowledge their prepare message in time.
 pub type Decision = committed | aborted(missed: Set<PackId>)
@@ -72,6 +72,12 @@ pub fn Staged.abort(take self) -> Report {
 
 // Brings each pack to its levels in `look`. A pack obeys a rollback even if it never had a prepare.
 pub fn Batch.catch_up(self, look: Look) -> CatchUp {
+  claim every pack: PackId { result.report.outcomes.has(pack) == look.has(pack) }
+  claim every pack, outcome in result.report.outcomes {
+    outcome is :uncertain
+      or result.prompt.has(pack) == has_confirmed_within(pack, @number, :roll_back, @timing.prepare)
+  }
+
   tally = @run_ending(:roll_back, look)
 
   var outcomes = Map<PackId, CatchUpOutcome>()

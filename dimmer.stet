@@ -475,20 +475,29 @@ export fn Rig.catch_up(edit self, packs: Set<PackId>) waits -> CatchUpReport fai
     }
   }
 
-  // Each pack's standing follows from its own answer alone.
+  // What becomes of each pack follows from its own answer alone.
   claim if succeeds {
     every pack: PackId {
-      if result.outcomes.get(pack) is some(:caught_up) {
-        is_prompt = has_confirmed_within(pack, result.batch, :roll_back, old @timing.prepare)
-        @aside.has(pack) == ((old @aside).has(pack) and not is_prompt)
-          and @standings.of(pack) is :settled
-          and @misses.count(pack) == 0
-      } else {
-        @aside.has(pack) == (old @aside).has(pack)
-          and @standings.of(pack)
-            == (if packs.has(pack) { :in_doubt } else { (old @standings).of(pack) })
-          and @misses.count(pack) == (old @misses).count(pack)
+      is_back = result.outcomes.get(pack) is some(:caught_up)
+        and has_confirmed_within(pack, result.batch, :roll_back, old @timing.prepare)
+      @aside.has(pack) == ((old @aside).has(pack) and not is_back)
+    }
+  }
+
+  claim if succeeds {
+    every pack: PackId {
+      @standings.of(pack) == match result.outcomes.get(pack) {
+        some(:caught_up) => :settled
+        some(:uncertain) => :in_doubt
+        none => (old @standings).of(pack)
       }
+    }
+  }
+
+  claim if succeeds {
+    every pack: PackId {
+      is_caught_up = result.outcomes.get(pack) is some(:caught_up)
+      @misses.count(pack) == if is_caught_up { 0 } else { (old @misses).count(pack) }
     }
   }
 
@@ -509,6 +518,12 @@ export fn Rig.catch_up(edit self, packs: Set<PackId>) waits -> CatchUpReport fai
   held = look.select(@look, packs)
   CatchUp { report, prompt } = @next_batch().catch_up(held)
   for pack, outcome in report.outcomes {
+    invariant every other: PackId {
+      is_caught_up = report.outcomes.get(other) is some(:caught_up) and not _rest.has(other)
+      @aside.has(other) == ((old @aside).has(other) and not (is_caught_up and prompt.has(other)))
+        and @misses.count(other) == if is_caught_up { 0 } else { (old @misses).count(other) }
+    }
+
     @standings.record(pack, is_confirmed: outcome is :caught_up)
     if outcome is :caught_up {
       @misses.forget(pack)
