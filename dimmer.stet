@@ -10,6 +10,11 @@ import ./misses { MissLimit, Misses, has_met, has_missed }
 import ./round { Timing, has_confirmed_within, has_waited_out, was_canceled_in }
 import ./standing { Standing, Standings }
 
+// The claims here need two ways to say that a pack answered. `has_confirmed` says that the `Link`
+// really handed over that reply, but not when. `has_confirmed_within` says that it was read in
+// time, but takes the library's own `Round.listen` at its word for what was read.
+
+// The claims about messages and replies name these functions, so nothing may go around them.
 claim never uses Link.send except [round.send, last_words.say]
 claim never uses round.send except [Rig.run, Rig.catch_up]
 claim never uses Link.receive except [round.Round.listen]
@@ -40,6 +45,11 @@ spec fn Rig.leaves_alone(self, pack: PackId, cue: Cue) -> Bool {
 
 spec fn Rig.takes_part(self, pack: PackId, cue: Cue) -> Bool {
   cue.has(pack) and not @aside.has(pack) and not @leaves_alone(pack, cue)
+}
+
+// The step of a cue's last round.
+spec fn ending_of(report: Report) -> Step {
+  if report.decision is :committed { :commit } else { :roll_back }
 }
 
 // `look` has every pack, with the levels to go back to if its first batch is aborted. `last_batch`
@@ -108,27 +118,124 @@ export fn Rig.set_changes_only(edit self, is_on: Bool) {
 // alone. It's committed if they all prepare in time, and is otherwise aborted. Channels that it
 // leaves out keep their levels.
 export fn Rig.run(edit self, cue: Cue) waits -> Report fails Refusal {
-  // A cue is refused only if it doesn't fit the rig, or the numbers have run out.
-  claim succeeds == (look.fits(cue, old @look) and old @last_batch < u64.max_value())
-  claim if fails { identical(self, old self) and Link.send never called }
+  // --- All or none ---
 
-  // The reason that's given is true.
-  claim if fails Refusal.unknown_pack(pack) { cue.has(pack) and not (old @look).has(pack) }
-  claim if fails Refusal.unknown_channel(pack, channel) {
-    cue.get(pack) is some(settings)
-      and settings.has(channel)
-      and (old @look).get(pack) is some(levels)
-      and channel >= levels.size
+  // Nobody is told to commit until every pack that takes part has prepared in time.
+  claim before round.send(message) {
+    if message.step is :commit {
+      every pack, _ in cue {
+        if (old self).takes_part(pack, cue) {
+          has_confirmed(pack, message.batch, :prepare)
+            and has_confirmed_within(pack, message.batch, :prepare, old @timing.prepare)
+        }
+      }
+    }
   }
 
-  claim if fails Refusal.out_of_batch_numbers { old @last_batch == u64.max_value() }
+  // A batch is committed if they all did. Otherwise `missed` has exactly those that didn't, and
+  // they were given all of their time.
+  claim if succeeds {
+    every pack: PackId {
+      (result.decision is :aborted(missed) and missed.has(pack))
+        == ((old self).takes_part(pack, cue)
+          and not has_confirmed_within(pack, result.batch, :prepare, old @timing.prepare))
+    }
+  }
 
-  // Each batch has a new number.
+  claim if succeeds and result.decision is :aborted(missed) {
+    not missed.is_empty() and has_waited_out(:prepare, old @timing.prepare)
+  }
+
+  // Every pack that takes part is sent a prepare and the ending that's reported, and none is sent
+  // the other.
+  claim if succeeds {
+    every pack, _ in cue {
+      if (old self).takes_part(pack, cue) {
+        was_sent(pack, :prepare) and was_sent(pack, ending_of(result))
+      }
+    }
+  }
+
+  claim if succeeds {
+    every Link.send(message) returned _ {
+      message.step is :prepare or message.step == ending_of(result)
+    }
+  }
+
+  // The report never has one pack committed beside one that rolled back.
+  claim if succeeds {
+    every _, outcome in result.outcomes {
+      outcome is :uncertain | :unchanged
+        or (outcome is :committed) == (result.decision is :committed)
+    }
+  }
+
+  // --- Each pack's outcome ---
+
+  // The report covers the cue's packs.
+  claim if succeeds {
+    every pack: PackId { result.outcomes.has(pack) == cue.has(pack) }
+  }
+
+  // A commit or a rollback is only reported on the pack's own word, about this very batch.
+  claim if succeeds {
+    every pack, outcome in result.outcomes {
+      match outcome {
+        :committed => has_confirmed(pack, result.batch, :commit)
+        :rolled_back => has_confirmed(pack, result.batch, :roll_back)
+        :uncertain | :unchanged => true
+      }
+    }
+  }
+
+  // A pack that takes part is uncertain exactly when it didn't confirm the ending, given all of its
+  // time.
+  claim if succeeds {
+    every pack, outcome in result.outcomes {
+      if (old self).takes_part(pack, cue) {
+        if has_confirmed_within(pack, result.batch, ending_of(result), old @timing.confirm) {
+          outcome is not :uncertain
+        } else {
+          outcome is :uncertain and has_waited_out(ending_of(result), old @timing.confirm)
+        }
+      }
+    }
+  }
+
+  // --- Numbers, messages and replies ---
+
+  // Each batch has a new number, and every round runs on the rig's own timing.
   claim if succeeds {
     result.batch == old @last_batch + 1 and @last_batch == result.batch
   }
 
-  // The rig remembers all of a committed cue, and nothing of an aborted one. That doesn't depend on
+  claim before round.Round.run(_, _, timing) { timing == old @timing }
+
+  // A message is for a pack that takes part. It has this batch's number, and the levels that belong
+  // to its step.
+  claim before round.send(message) {
+    message.batch == old @last_batch + 1 and (old self).takes_part(message.pack, cue)
+  }
+
+  claim before round.send(message) {
+    if message.step is :roll_back {
+      (old @look).get(message.pack) == message.levels
+    } else {
+      look.is_asked_for(message.levels, message.pack, cue, old @look)
+    }
+  }
+
+  // No reply gets in unless it names a pack of the rig and a batch that has begun. This is only
+  // true because of the guard on `Link.receive`, and of what that's given to compare with.
+  claim every Link.receive returned received {
+    if received is :ok(reply) {
+      (old @look).has(reply.pack) and 1 <= reply.batch <= old @last_batch + 1
+    }
+  }
+
+  // --- What the rig remembers ---
+
+  // It remembers all of a committed cue, and nothing of an aborted one. That doesn't depend on
   // which packs it left alone.
   claim every pack: PackId {
     if succeeds and result.decision is :committed and cue.has(pack) {
@@ -138,17 +245,55 @@ export fn Rig.run(edit self, cue: Cue) waits -> Report fails Refusal {
     }
   }
 
-  // The report covers the cue's packs, and never has one committed beside one that rolled back.
+  // An ending carries just what the rig then holds.
   claim if succeeds {
-    every pack: PackId { result.outcomes.has(pack) == cue.has(pack) }
-  }
-
-  claim if succeeds {
-    every _, outcome in result.outcomes {
-      outcome is :uncertain | :unchanged
-        or (outcome is :committed) == (result.decision is :committed)
+    every Link.send(message) returned _ {
+      message.step is :prepare or @look.get(message.pack) == message.levels
     }
   }
+
+  // A pack is in doubt while its latest outcome is uncertain, and settled while it's any other.
+  claim if succeeds {
+    every pack: PackId {
+      @standings.of(pack) == match result.outcomes.get(pack) {
+        none => (old @standings).of(pack)
+        some(:uncertain) => :in_doubt
+        some(_) => :settled
+      }
+    }
+  }
+
+  // The rig is never wrongly sure of a pack. One that's out of doubt has confirmed the ending, or
+  // else was so already, at the same levels. In that case, the cue left it out, or left it alone on
+  // the strength of an earlier confirmation.
+  claim if succeeds {
+    every pack, levels in @look {
+      earlier = (old @standings).of(pack)
+      @standings.of(pack) is :in_doubt
+        or has_confirmed(pack, result.batch, ending_of(result))
+        or ((not cue.has(pack) or (earlier is :settled and not (old self).takes_part(pack, cue)))
+          and earlier is not :in_doubt
+          and (old @look).get(pack) == levels)
+    }
+  }
+
+  // --- Refusals ---
+
+  // A cue is refused only if it doesn't fit the rig, or the numbers have run out.
+  claim succeeds == (look.fits(cue, old @look) and old @last_batch < u64.max_value())
+  claim if fails { identical(self, old self) and Link.send never called }
+
+  // The reason that's given is true.
+  claim if fails Refusal.unknown_pack(pack) { cue.has(pack) and not (old @look).has(pack) }
+  claim if fails Refusal.out_of_batch_numbers { old @last_batch == u64.max_value() }
+  claim if fails Refusal.unknown_channel(pack, channel) {
+    cue.get(pack) is some(settings)
+      and settings.has(channel)
+      and (old @look).get(pack) is some(levels)
+      and channel >= levels.size
+  }
+
+  // --- Packs that are aside, and the limit on misses ---
 
   // A pack that was aside is skipped and uncertain.
   claim if succeeds {
@@ -159,31 +304,6 @@ export fn Rig.run(edit self, cue: Cue) waits -> Report fails Refusal {
 
   claim if succeeds {
     every pack in result.skipped { result.outcomes.get(pack) == Outcome.uncertain }
-  }
-
-  // A pack is unchanged exactly when it's left alone, however the batch ends.
-  claim if succeeds {
-    every pack, outcome in result.outcomes {
-      (outcome is :unchanged) == (old self).leaves_alone(pack, cue)
-    }
-  }
-
-  // Such a pack is never one that the cue moves or that's in doubt, and nothing happens to it.
-  claim if succeeds {
-    every pack, outcome in result.outcomes {
-      if outcome is :unchanged {
-        @is_changes_only
-          and @look.get(pack) == (old @look).get(pack)
-          and (old @standings).of(pack) is :settled
-          and @standings.of(pack) is :settled
-          and not @aside.has(pack)
-          and @misses.count(pack) == (old @misses).count(pack)
-      }
-    }
-  }
-
-  claim if succeeds {
-    every Link.send(message) returned _ { result.outcomes.get(message.pack) != Outcome.unchanged }
   }
 
   // The report names every pack that the cue sets aside.
@@ -225,133 +345,36 @@ export fn Rig.run(edit self, cue: Cue) waits -> Report fails Refusal {
     any pack, _ in cue { (old self).takes_part(pack, cue) and not @aside.has(pack) }
   }
 
-  // A pack is in doubt while its latest outcome is uncertain, and settled while it's any other.
-  claim if succeeds {
-    every pack: PackId {
-      @standings.of(pack) == match result.outcomes.get(pack) {
-        none => (old @standings).of(pack)
-        some(:uncertain) => :in_doubt
-        some(_) => :settled
-      }
-    }
-  }
+  // --- Packs that are left alone ---
 
-  // The rig is never wrongly sure of a pack. One that's out of doubt has confirmed an ending that
-  // carried just what the rig now holds, or else was so already, at the same levels. In that case,
-  // the cue left it out, or left it alone on the strength of an earlier confirmation.
-  claim if succeeds {
-    ending: Step = if result.decision is :committed { :commit } else { :roll_back }
-    every pack, levels in @look {
-      earlier = (old @standings).of(pack)
-      @standings.of(pack) is :in_doubt
-        or has_confirmed(pack, result.batch, ending)
-        or ((not cue.has(pack) or (earlier is :settled and not (old self).takes_part(pack, cue)))
-          and earlier is not :in_doubt
-          and (old @look).get(pack) == levels)
-    }
-  }
-
-  claim if succeeds {
-    every Link.send(message) returned _ {
-      message.step is :prepare or @look.get(message.pack) == message.levels
-    }
-  }
-
-  // Every round runs on the rig's own timing.
-  claim before round.Round.run(_, _, timing) { timing == old @timing }
-
-  // A batch is committed if every pack that takes part prepared in time. Otherwise `missed` has
-  // exactly those that didn't, and they were given all of their time.
-  claim if succeeds {
-    every pack: PackId {
-      (result.decision is :aborted(missed) and missed.has(pack))
-        == ((old self).takes_part(pack, cue)
-          and not has_confirmed_within(pack, result.batch, :prepare, old @timing.prepare))
-    }
-  }
-
-  claim if succeeds and result.decision is :aborted(missed) {
-    not missed.is_empty() and has_waited_out(:prepare, old @timing.prepare)
-  }
-
-  // A pack that takes part is uncertain exactly when it didn't confirm the ending, given all of its
-  // time.
-  claim if succeeds {
-    ending: Step = if result.decision is :committed { :commit } else { :roll_back }
-    every pack, outcome in result.outcomes {
-      if (old self).takes_part(pack, cue) {
-        if has_confirmed_within(pack, result.batch, ending, old @timing.confirm) {
-          outcome is not :uncertain
-        } else {
-          outcome is :uncertain and has_waited_out(ending, old @timing.confirm)
-        }
-      }
-    }
-  }
-
-  // A commit or a rollback is only reported on the pack's own word, about this very batch.
+  // A pack is unchanged exactly when it's left alone, however the batch ends.
   claim if succeeds {
     every pack, outcome in result.outcomes {
-      match outcome {
-        :committed => has_confirmed(pack, result.batch, :commit)
-        :rolled_back => has_confirmed(pack, result.batch, :roll_back)
-        :uncertain | :unchanged => true
-      }
+      (outcome is :unchanged) == (old self).leaves_alone(pack, cue)
     }
   }
 
-  // No reply gets in unless it names a pack of the rig and a batch that has begun. This is only
-  // true because of the guard on `Link.receive`, and of what that's given to compare with.
-  claim every Link.receive returned received {
-    if received is :ok(reply) {
-      (old @look).has(reply.pack) and 1 <= reply.batch <= old @last_batch + 1
-    }
-  }
-
-  // Nobody is told to commit until every pack that takes part has prepared in time.
-  claim before round.send(message) {
-    if message.step is :commit {
-      every pack, _ in cue {
-        if (old self).takes_part(pack, cue) {
-          has_confirmed(pack, message.batch, :prepare)
-            and has_confirmed_within(pack, message.batch, :prepare, old @timing.prepare)
-        }
-      }
-    }
-  }
-
-  // A message is for a pack that takes part. It has this batch's number, and the levels that belong
-  // to its step.
-  claim before round.send(message) {
-    message.batch == old @last_batch + 1 and (old self).takes_part(message.pack, cue)
-  }
-
-  claim before round.send(message) {
-    if message.step is :roll_back {
-      (old @look).get(message.pack) == message.levels
-    } else {
-      look.is_asked_for(message.levels, message.pack, cue, old @look)
-    }
-  }
-
-  // Every pack that takes part is sent a prepare and the ending that's reported, and none is sent
-  // the other.
+  // Such a pack is never one that the cue moves or that's in doubt, and nothing happens to it.
   claim if succeeds {
-    every pack, _ in cue {
-      if (old self).takes_part(pack, cue) {
-        was_sent(pack, :prepare)
-          and was_sent(pack, if result.decision is :committed { :commit } else { :roll_back })
+    every pack, outcome in result.outcomes {
+      if outcome is :unchanged {
+        @is_changes_only
+          and @look.get(pack) == (old @look).get(pack)
+          and (old @standings).of(pack) is :settled
+          and @standings.of(pack) is :settled
+          and not @aside.has(pack)
+          and @misses.count(pack) == (old @misses).count(pack)
       }
     }
   }
 
   claim if succeeds {
-    every Link.send(message) returned _ {
-      message.step is :prepare or (message.step is :commit) == (result.decision is :committed)
-    }
+    every Link.send(message) returned _ { result.outcomes.get(message.pack) != Outcome.unchanged }
   }
 
-  // The last words, which are sent if the `Link` stops the call, keep the same rules.
+  // --- Last words, which are sent if the `Link` breaks ---
+
+  // They keep the same rules as any other message.
   claim before LastWords.new(ending) {
     ending.batch == old @last_batch + 1
       and every pack: PackId { ending.look.has(pack) == (old self).takes_part(pack, cue) }
@@ -368,7 +391,7 @@ export fn Rig.run(edit self, cue: Cue) waits -> Report fails Refusal {
     }
   }
 
-  // Each round runs with one set of last words ready. They roll back a batch that's preparing, and
+  // Each round runs with one set of them ready. They roll back a batch that's preparing, and
   // otherwise repeat its ending.
   claim before round.Round.run(running) {
     LastWords.new.calls.size == LastWords.withdraw.calls.size + 1
@@ -402,6 +425,11 @@ export fn Rig.run(edit self, cue: Cue) waits -> Report fails Refusal {
   if has_finished_preparing {
     report.newly_aside = @misses.record(report)
     @aside.add_all(report.newly_aside)
+
+    // A pack that met the deadline is the one that stays in service, whichever others don't.
+    prove every pack, _ in cue {
+      if has_met(report, pack) { (old self).takes_part(pack, cue) and not @aside.has(pack) }
+    }
   }
 
   report
@@ -411,20 +439,39 @@ export fn Rig.run(edit self, cue: Cue) waits -> Report fails Refusal {
 // them in time is out of doubt, whatever the others do. One that's aside returns to service only if
 // it confirms them within the prepare time as well, since a slower one would abort every cue.
 export fn Rig.catch_up(edit self, packs: Set<PackId>) waits -> CatchUpReport fails Refusal {
-  // It's refused only if it names an unknown pack, or the numbers have run out.
-  claim succeeds
-    == ((every pack in packs { (old @look).has(pack) }) and old @last_batch < u64.max_value())
-  claim if fails { identical(self, old self) and Link.send never called }
-  claim if fails Refusal.unknown_pack(pack) { packs.has(pack) and not (old @look).has(pack) }
-  claim if fails Refusal.out_of_batch_numbers { old @last_batch == u64.max_value() }
-  claim never fails Refusal.unknown_channel(_, _)
+  // --- Each pack's outcome ---
 
-  // It has a new number, and leaves the rig's levels alone.
+  // The report covers just these packs.
+  claim if succeeds {
+    every pack: PackId { result.outcomes.has(pack) == packs.has(pack) }
+  }
+
+  // A pack is only caught up on its own word, about this very batch.
+  claim if succeeds {
+    every pack, outcome in result.outcomes {
+      outcome is :uncertain or has_confirmed(pack, result.batch, :roll_back)
+    }
+  }
+
+  // It's caught up exactly when it confirmed in time, given all of its time.
+  claim if succeeds {
+    every pack, outcome in result.outcomes {
+      if has_confirmed_within(pack, result.batch, :roll_back, old @timing.confirm) {
+        outcome is :caught_up
+      } else {
+        outcome is :uncertain and has_waited_out(:roll_back, old @timing.confirm)
+      }
+    }
+  }
+
+  // --- Numbers, messages and replies ---
+
+  // The batch has a new number, and runs on the rig's own timing.
   claim if succeeds {
     result.batch == old @last_batch + 1 and @last_batch == result.batch
   }
 
-  claim identical(@look, old @look)
+  claim before round.Round.run(_, _, timing) { timing == old @timing }
 
   // Each of its packs is sent the rig's levels as a rollback, and nothing else is sent.
   claim if succeeds {
@@ -438,33 +485,16 @@ export fn Rig.catch_up(edit self, packs: Set<PackId>) waits -> CatchUpReport fai
       and (old @look).get(message.pack) == message.levels
   }
 
-  // A pack is caught up exactly when it confirmed this very batch, given all of its time.
-  claim before round.Round.run(_, _, timing) { timing == old @timing }
-  claim if succeeds {
-    every pack: PackId { result.outcomes.has(pack) == packs.has(pack) }
-  }
-
-  claim if succeeds {
-    every pack, outcome in result.outcomes {
-      if has_confirmed_within(pack, result.batch, :roll_back, old @timing.confirm) {
-        outcome is :caught_up
-      } else {
-        outcome is :uncertain and has_waited_out(:roll_back, old @timing.confirm)
-      }
-    }
-  }
-
-  claim if succeeds {
-    every pack, outcome in result.outcomes {
-      outcome is :uncertain or has_confirmed(pack, result.batch, :roll_back)
-    }
-  }
-
+  // No reply gets in unless it names a pack of the rig and a batch that has begun.
   claim every Link.receive returned received {
     if received is :ok(reply) {
       (old @look).has(reply.pack) and 1 <= reply.batch <= old @last_batch + 1
     }
   }
+
+  // --- What the rig remembers ---
+
+  claim identical(@look, old @look)
 
   // No pack gets back into service that a cue couldn't have waited for, and none is put out of it.
   claim every pack: PackId {
@@ -501,7 +531,21 @@ export fn Rig.catch_up(edit self, packs: Set<PackId>) waits -> CatchUpReport fai
     }
   }
 
-  // The round runs with one set of last words ready, which repeat its messages.
+  // --- Refusals ---
+
+  // It's refused only if it names an unknown pack, or the numbers have run out.
+  claim succeeds
+    == ((every pack in packs { (old @look).has(pack) }) and old @last_batch < u64.max_value())
+  claim if fails { identical(self, old self) and Link.send never called }
+
+  // The reason that's given is true.
+  claim if fails Refusal.unknown_pack(pack) { packs.has(pack) and not (old @look).has(pack) }
+  claim if fails Refusal.out_of_batch_numbers { old @last_batch == u64.max_value() }
+  claim never fails Refusal.unknown_channel(_, _)
+
+  // --- Last words, which are sent if the `Link` breaks ---
+
+  // The round runs with one set of them ready, which repeat its messages.
   claim before LastWords.new(ending) {
     ending.batch == old @last_batch + 1
       and ending.step is :roll_back
@@ -534,6 +578,7 @@ export fn Rig.catch_up(edit self, packs: Set<PackId>) waits -> CatchUpReport fai
   report
 }
 
+// Uses up the next number, so any other reason to refuse a call has to be looked for first.
 fn Rig.next_batch(edit self) -> Batch fails Refusal {
   @last_batch = @last_batch.checked_add(1) else fail Refusal.out_of_batch_numbers
   Batch { number: @last_batch, known_packs: @look.keys(), timing: @timing }
