@@ -42,13 +42,8 @@ impl Pack {
     pub fn start(id: u16, levels: Vec<u8>, is_eager: bool) -> io::Result<Self> {
         let socket = UdpSocket::bind("127.0.0.1:0")?;
         let state = Arc::new(Mutex::new(State { id, levels, is_eager, ..State::default() }));
-        let (owner, shared) = (Arc::downgrade(&state), Arc::downgrade(&state));
-        let is_wanted = move || owner.strong_count() > 0;
-        wire::listen(&socket, is_wanted, move |socket, bytes, console| {
-            let (Some(message), Some(state)) = (wire::decode_message(bytes), shared.upgrade())
-            else {
-                return;
-            };
+        wire::listen(&socket, &state, |state, socket, bytes, console| {
+            let Some(message) = wire::decode_message(bytes) else { return };
             let mut state = state.lock().unwrap();
             if !state.is_dead && state.obey(&message) && !state.is_mute {
                 let _ = socket.send_to(&wire::encode_reply(wire::reply_to(&message)), console);

@@ -1,7 +1,7 @@
 //! A datagram is a pack (2 bytes), a batch number (8) and a step (1), in big-endian order. In a
 //! message, the levels follow.
 
-use std::{io, net::SocketAddr, net::UdpSocket, thread, time::Duration};
+use std::{io, net::SocketAddr, net::UdpSocket, sync::Arc, thread, time::Duration};
 use stet_dimmer::{Message, Reply, Step};
 
 pub fn encode_reply(reply: Reply) -> Vec<u8> {
@@ -39,19 +39,24 @@ pub fn reply_to(message: &Message) -> Reply {
     Reply { pack: message.pack, batch: message.batch, step: message.step }
 }
 
-/// Passes each datagram to `handle` on a new thread, for as long as `is_wanted` says.
-pub fn listen(
+/// Passes each datagram to `handle` on a new thread, until the owner of `state` drops it. The
+/// socket has to be a blocking one, or the thread spins.
+pub fn listen<T: Send + Sync + 'static>(
     socket: &UdpSocket,
-    is_wanted: impl Fn() -> bool + Send + 'static,
-    handle: impl Fn(&UdpSocket, &[u8], SocketAddr) + Send + 'static,
+    state: &Arc<T>,
+    handle: impl Fn(&T, &UdpSocket, &[u8], SocketAddr) + Send + 'static,
 ) -> io::Result<()> {
+    // A strong pointer would keep the state alive, and so the thread and its port, for good. With a
+    // weak one, the thread finds that the owner has gone when its next read ends or times out.
+    let state = Arc::downgrade(state);
     let socket = socket.try_clone()?;
     socket.set_read_timeout(Some(Duration::from_millis(100)))?;
     thread::spawn(move || {
         let mut buffer = vec![0; 65_536];
-        while is_wanted() {
-            if let Ok((size, sender)) = socket.recv_from(&mut buffer) {
-                handle(&socket, &buffer[..size], sender);
+        while state.strong_count() > 0 {
+            let Ok((size, sender)) = socket.recv_from(&mut buffer) else { continue };
+            if let Some(state) = state.upgrade() {
+                handle(&state, &socket, &buffer[..size], sender);
             }
         }
     });

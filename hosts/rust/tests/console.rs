@@ -5,6 +5,7 @@ use std::collections::{BTreeMap, BTreeSet};
 use std::future::{poll_fn, Future};
 use std::net::{SocketAddr, UdpSocket};
 use std::pin::pin;
+use std::sync::Mutex;
 use std::task::Poll;
 use std::thread;
 use std::time::{Duration, Instant};
@@ -67,18 +68,41 @@ fn eight_dozen_full_packs_follow_every_cue() {
     }
 }
 
-#[test]
-fn stray_datagrams_neither_end_the_call_nor_speak_for_a_mute_pack() {
-    let (theater, mut rig) = start(3);
-    theater.packs[&2].set_mute(true);
-    let stranger = UdpSocket::bind("127.0.0.1:0").unwrap();
-    stranger.send_to(b"noise", theater.console).unwrap();
-    for (pack, batch) in [(2, 0), (2, 6), (2, 8), (2, u64::MAX), (3, 7), (u16::MAX, 7)] {
-        let reply = Reply { pack, batch, step: Step::Prepare };
-        stranger.send_to(&wire::encode_reply(reply), theater.console).unwrap();
+/// Hands the library these replies before any other, as a link that drops nothing might.
+struct Strays<'a>(&'a UdpLink, Mutex<Vec<Reply>>);
+
+impl Link for Strays<'_> {
+    fn send(&self, message: Message) -> Result<(), BoxError> {
+        self.0.send(message)
     }
 
-    let report = block_on(rig.run(&theater.cue(9), &theater.link)).unwrap();
+    async fn receive(&self, known_packs: Vec<u16>, newest_batch: u64) -> Result<Reply, BoxError> {
+        let stray = self.1.lock().unwrap().pop();
+        match stray {
+            Some(reply) => Ok(reply),
+            None => self.0.receive(known_packs, newest_batch).await,
+        }
+    }
+}
+
+#[test]
+fn stray_replies_neither_end_the_call_nor_speak_for_a_mute_pack() {
+    let (theater, mut rig) = start(3);
+    theater.packs[&2].set_mute(true);
+    let strays = [(2, 0), (2, 6), (2, 8), (2, u64::MAX), (3, 7), (u16::MAX, 7)]
+        .map(|(pack, batch)| Reply { pack, batch, step: Step::Prepare });
+
+    // The sample link drops all of these datagrams, so they only show that it carries on. It's
+    // `Strays` that gets the bad numbers as far as the library.
+    let stranger = UdpSocket::bind("127.0.0.1:0").unwrap();
+    stranger.send_to(b"noise", theater.console).unwrap();
+    for reply in strays {
+        stranger.send_to(&wire::encode_reply(reply), theater.console).unwrap();
+    }
+    let link = Strays(&theater.link, Mutex::new(strays.into()));
+
+    let report = block_on(rig.run(&theater.cue(9), &link)).unwrap();
+    assert!(link.1.lock().unwrap().is_empty());
     assert_eq!(report.batch, 7);
     assert_eq!(report.decision, Decision::Aborted { missed: BTreeSet::from([2]) });
     let outcomes: Vec<_> = report.outcomes.into_values().collect();
