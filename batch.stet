@@ -130,6 +130,7 @@ fn list_outcomes(change: Change, silent: Set<PackId>, confirmed: Outcome) -> Map
   }
 
   var outcomes = Map<PackId, Outcome>()
+  outcomes.reserve(change.new_look.size + change.aside_look.size + change.unchanged.size)
   for pack, _ in change.new_look {
     outcomes[pack] = if silent.has(pack) { :uncertain } else { confirmed }
   }

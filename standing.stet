@@ -8,12 +8,16 @@ import ./look { PackId }
 pub type Standing = never_named | settled | in_doubt
 
 // This isn't a Map, so that listing the packs in doubt doesn't take a look at all the others.
-pub type Standings { named: Set<PackId> = Set(), pub readonly in_doubt: Set<PackId> = Set() }
+pub type Standings {
+  ever_confirmed: Set<PackId> = Set(),
+  pub readonly in_doubt: Set<PackId> = Set(),
+}
 
 pub fn Standings.new() -> Standings { Standings {} }
 
 pub fn Standings.of(self, pack: PackId) -> Standing {
-  if @in_doubt.has(pack) { :in_doubt } else if @named.has(pack) { :settled } else { :never_named }
+  if @in_doubt.has(pack) { return :in_doubt }
+  if @ever_confirmed.has(pack) { :settled } else { :never_named }
 }
 
 // A batch has named this pack, and it has either confirmed the rig's levels or not.
@@ -21,8 +25,12 @@ pub fn Standings.record(edit self, pack: PackId, is_confirmed: Bool) {
   claim @of(pack) == if is_confirmed { :settled } else { :in_doubt }
   claim every other: PackId { other == pack or @of(other) == (old self).of(other) }
 
-  @named.add(pack)
-  if is_confirmed { @in_doubt.swap_remove(pack) } else { @in_doubt.add(pack) }
+  if is_confirmed {
+    @ever_confirmed.add(pack)
+    @in_doubt.swap_remove(pack)
+  } else {
+    @in_doubt.add(pack)
+  }
 }
 
 // A pack that the cue left alone keeps its standing.
